@@ -10,7 +10,17 @@
 1. A started job is never interrupted by another job.
 2. Every deliberate pause names the upcoming job it protects, and ends by that job's release.
 3. A job never starts if the lookahead shows it would make a more urgent one late.
-4. The processor is never left idle for nothing: a ready job waits only if starting it would make a
-   more urgent one late.
+4. There's no pause for nothing: the held job would delay more urgent work, and the protected job
+   would be late.
 5. No job starts before its release, runs twice or is skipped.
 6. A simulated run shows every pause, and judges both schedulers on the same jobs.
+
+## Other rules
+- Of two ready jobs with the same deadline, the one released first runs first, and then the one whose
+  task is listed first. There's no pause for a job with the same deadline as the ready one.
+- A job that finishes exactly at its deadline is on time.
+- A pause isn't filled with a less urgent job, even one that would fit.
+- If several upcoming jobs are at risk, the pause names the one that needs the processor soonest, and
+  the more urgent one in a tie.
+- An upcoming job that will be late anyway is still protected from being delayed further.
+- A task's cost may exceed its deadline, and its deadline may exceed its period.

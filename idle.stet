@@ -1,4 +1,6 @@
-// A scheduler for periodic jobs that run to completion on one stack.
+// A scheduler for periodic jobs that run to completion on one stack. It leaves the processor idle
+// when starting a job now would make a more urgent one late. The more urgent of two jobs is the one
+// with the earlier deadline.
 //
 // It reads no clock and calls no job. Give it the time, do what it decides, and tell it when a job
 // has finished. Times are in ticks, which may be of any length.
@@ -36,9 +38,24 @@ pub data Job {
   cost: Span,
 }
 
+// A deliberate wait while a job is ready.
+pub data Pause {
+  // The most urgent job that is ready.
+  held: Job,
+  // The last time at which the held job could safely have started. It's in the past, and may be
+  // before that job's release, or before 0.
+  latest_safe_start: Int,
+  // The upcoming job that would be late if the held one started now.
+  protects: Job,
+  // The next release of any job that is more urgent than the held one.
+  until: Int,
+}
+
 pub type Decision =
   // Run this job to its end, and then call `finish`.
   | run(Job)
+  // Stay idle on purpose, and ask again when the pause ends.
+  | pause(Pause)
   // No job is ready. Ask again at this time, when the next one is released.
   | sleep(Int)
   // This job has started and hasn't finished, so nothing else may start.
@@ -64,6 +81,36 @@ pub fn Scheduler.new(tasks: [Task]) -> Scheduler fails NoTasks {
   var order = List.filled_by(tasks.size, index => first_job(tasks[index], index))
   order.sort_with(goes_before)
   Scheduler { periods: tasks.map(task => task.period), order, running: none }
+}
+
+// Starts the most urgent job that is ready, unless that would make a more urgent one late. Only
+// :run changes the scheduler, so it's safe to ask early or to ask again.
+pub fn Scheduler.decide(edit self, now: Time) -> Decision {
+  if @running is some(job) { return :busy(job) }
+
+  // Every job ahead of the first ready one is upcoming and more urgent. These describe the ones
+  // passed so far: their total cost, their first release, the time by which they need the
+  // processor, and which of them sets that time.
+  var work = i128(0), next_release = Int.max_value(), needed_by = Int.max_value(), tightest = 0
+  for at in 0..@order.size {
+    job = @order[at]
+    if job.release <= now {
+      latest_safe_start = needed_by - job.cost
+      if now <= latest_safe_start { return :run(@start(at)) }
+      protects = @order[tightest]
+      return :pause(Pause { held: job, latest_safe_start, protects, until: next_release })
+    }
+
+    work += job.cost
+    next_release = min(next_release, job.release)
+
+    // This job is late unless the work up to and including it starts by `job.deadline - work`. But
+    // none of that work can start before `next_release`, so being free any sooner wouldn't help.
+    start_by = Int(max(job.deadline - work, next_release))
+    if start_by < needed_by { (needed_by, tightest) = (start_by, at) }
+  }
+
+  :sleep(next_release)
 }
 
 // Starts the most urgent job that is ready, whatever is about to be released.
@@ -108,6 +155,7 @@ fn replace_in_order(edit order: [Job], at: Size, job: Job) {
 }
 
 // The earlier deadline goes first. A tie goes to the earlier release, and then to the earlier task.
+// `decide` relies on that: a ready job is ahead of any upcoming one that is only as urgent.
 fn goes_before(a: Job, b: Job) -> Bool {
   (a.deadline, a.release, a.task) < (b.deadline, b.release, b.task)
 }

@@ -44,3 +44,64 @@ test "after a stall, every overdue job still runs once" {
   for release in [0, 10, 20, 30] { expect scheduler.run_always_busy(35)?.release == release }
   expect scheduler.decide_always_busy(35) == :sleep(40)
 }
+
+// The check is released at 4 and has to start by 7.
+fn billing_and_check(billing_cost: Span) -> Scheduler {
+  Scheduler([task(100, billing_cost), task(20, 2, deadline: 5, offset: 4)])
+}
+
+test "a long job waits for the urgent one that it would make late" {
+  var scheduler = billing_and_check(8)
+  billing = Job { task: 0, release: 0, deadline: 100, cost: 8 }
+  check = Job { task: 1, release: 4, deadline: 9, cost: 2 }
+  pause = Pause { held: billing, latest_safe_start: -1, protects: check, until: 4 }
+  for now in 0..4 { expect scheduler.decide(now) == :pause(pause) }
+  expect scheduler.decide(4) == :run(check)
+  expect scheduler.decide(5) == :busy(check)
+  scheduler.finish()
+  expect scheduler.decide(6) == :run(billing)
+}
+
+test "a job may start at its latest safe start, and no later" {
+  var on_time = billing_and_check(5), too_late = billing_and_check(5)
+  expect on_time.decide(2) is :run(Job { task: 0, .. })
+  expect too_late.decide(3) is :pause(Pause { latest_safe_start: 2, .. })
+}
+
+test "the costs of upcoming jobs add up, and the pause ends at the first of their releases" {
+  // Any one of the urgent jobs alone would leave room for the long one.
+  var scheduler = Scheduler([
+    task(100, 5),
+    task(10, 3, offset: 1),
+    task(10, 4, 9, offset: 2),
+    task(10, 1, 7, offset: 3),
+  ])
+
+  :pause(pause) = scheduler.decide(0) else panic("expected a pause")
+  expect pause.protects.task == 2 and pause.until == 1 and pause.latest_safe_start == -2
+}
+
+test "there is no pause for a job that is less urgent, or only as urgent" {
+  var scheduler = Scheduler([task(50, 5, deadline: each(9, 10), offset: 1), task(10, 8)])
+  expect scheduler.decide(0) is :run(Job { task: 1, .. })
+}
+
+test "a job that ends before an overload is released doesn't wait for it" {
+  overloaded = task(50, 9, deadline: 10, offset: 5)
+  var fits = Scheduler([task(100, 5), overloaded, overloaded])
+  var overlaps = Scheduler([task(100, 6), overloaded, overloaded])
+  expect fits.decide(0) is :run(_)
+  expect overlaps.decide(0) is :pause(Pause { until: 5, .. })
+}
+
+test "the largest times and costs don't overflow" {
+  var tasks = List.filled(20, task(max_ticks, max_ticks, deadline: 1, offset: 2))
+  tasks.push(task(max_ticks, max_ticks))
+  var crowded = Scheduler(tasks)
+  expect crowded.decide(0) is :pause(Pause { until: 2, .. })
+
+  var last = Scheduler([task(max_ticks, max_ticks, offset: max_ticks)])
+  expect last.decide(max_ticks) is :run(_)
+  last.finish()
+  expect last.decide(max_ticks) == :sleep(2 * max_ticks)
+}

@@ -1,0 +1,48 @@
+// A slow and obvious scheduler, for the tests to compare with. It keeps no order, and works
+// everything out again for each decision.
+import idle { Decision, Job, Pause, Task }
+
+pub type Plain { tasks: List<Task>, started: List<Int>, running: Job? = none }
+
+pub fn Plain.new(tasks: [Task]) -> Plain { Plain { tasks, started: List.filled(tasks.size, 0) } }
+
+pub fn Plain.finish(edit self) { @running = none }
+
+pub fn Plain.decide(edit self, now: Int, looks_ahead: Bool = true) -> Decision {
+  if @running is some(job) { return :busy(job) }
+  jobs = List
+    .filled_by(@tasks.size, index => nth_job(@tasks, index, @started[index]))
+    .sorted_by(job => (job.deadline, job.release, job.task))
+
+  ready = jobs.first_where(job => job.release <= now) else return :sleep(first_release(jobs))
+  urgent = jobs.filter(job => job.deadline < ready.deadline)
+  starts = List.filled_by(urgent.size, at => latest_safe_start(ready, urgent[..at + 1]))
+  if looks_ahead and starts.find_min_by(start => start) is some(at) and starts[at] < now {
+    until = first_release(urgent)
+    return :pause(Pause { held: ready, latest_safe_start: starts[at], protects: urgent[at], until })
+  }
+
+  @started[ready.task] += 1
+  @running = ready
+  :run(ready)
+}
+
+pub fn nth_job(tasks: [Task], index: Size, number: Int) -> Job {
+  task = tasks[index]
+  release = task.offset + number * task.period
+  deadline = release + (task.deadline else task.period)
+  Job { task: index, release, deadline, cost: task.cost }
+}
+
+// Steps back from the last job's deadline until `ready` would either be out of the way before any
+// of these jobs is released, or leave time for them all.
+fn latest_safe_start(ready: Job, jobs: [Job]) -> Int {
+  deadline = jobs[jobs.size - 1].deadline
+  var end: Int = deadline
+  while end > first_release(jobs) and end + jobs.sum(job => Int(job.cost)) > deadline { end -= 1 }
+  end - ready.cost
+}
+
+fn first_release(jobs: [Job]) -> Int {
+  jobs.map(job => Int(job.release)).min() else panic("there is always a job")
+}
