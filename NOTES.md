@@ -24,3 +24,5 @@
   the more urgent one in a tie.
 - An upcoming job that will be late anyway is still protected from being delayed further.
 - A task's cost may exceed its deadline, and its deadline may exceed its period.
+- A simulated run judges the jobs whose deadlines are at or before its end. One that hasn't started
+  by then has missed.

@@ -28,6 +28,8 @@ pub data Task {
   offset: Time = 0,
 }
 
+internal fn Task.first_deadline(self) -> Int { @offset + (@deadline else @period) }
+
 // One release of a task.
 pub data Job {
   // The task's position in the list that the scheduler was given.
@@ -161,6 +163,5 @@ fn goes_before(a: Job, b: Job) -> Bool {
 }
 
 fn first_job(task: Task, index: Size) -> Job {
-  deadline = task.offset + (task.deadline else task.period)
-  Job { task: index, release: task.offset, deadline, cost: task.cost }
+  Job { task: index, release: task.offset, deadline: task.first_deadline(), cost: task.cost }
 }

@@ -1,0 +1,85 @@
+// Runs a set of tasks on a simulated clock, with and without the lookahead. Every job takes exactly
+// its cost, and deciding takes no time.
+
+pub module
+
+import ./idle { Job, NoTasks, Pause, Scheduler, Task, Time }
+
+// The always-busy scheduler is the same one without its pauses.
+pub type Policy = lookahead | always_busy
+
+// What the processor began to do, and when. Between events it has no job that is ready.
+pub type Event = ran(Time, Job) | paused(Time, Pause)
+
+// One task's jobs whose deadlines fall within a run, and how many of those didn't finish on time.
+// A job that was still waiting when the run ended has missed too.
+pub data Tally { due: Int, missed: Int }
+
+// The tallies are in the order of the tasks.
+pub data Score { tallies: List<Tally>, pauses: Int, paused_ticks: Int }
+
+pub data Run { events: List<Event>, score: Score }
+
+pub type Comparison {
+  pub readonly tasks: List<Task>,
+  pub readonly end: Time,
+  pub readonly lookahead: Run,
+  pub readonly always_busy: Run,
+}
+
+// Runs the tasks from 0 to `end` under both policies, and keeps every event.
+pub fn compare(tasks: [Task], end: Time) -> Comparison fails NoTasks {
+  lookahead = record(tasks, :lookahead, end)
+  always_busy = record(tasks, :always_busy, end)
+  Comparison { tasks, end, lookahead, always_busy }
+}
+
+// Runs the tasks from 0 to `end`, and passes each event to `visit`. It keeps none of them, so a
+// long run takes no more memory than a short one.
+pub fn play(tasks: [Task], policy: Policy, end: Time, visit: fn(Event)) -> Score fails NoTasks {
+  var scheduler = Scheduler(tasks), now = 0, pauses = 0, paused_ticks = 0
+  var on_time = List.filled(tasks.size, 0)
+  while now < end {
+    decision = match policy {
+      :lookahead => scheduler.decide(now)
+      :always_busy => scheduler.decide_always_busy(now)
+    }
+
+    match decision {
+      :run(job) => {
+        visit(:ran(now, job))
+        now += job.cost
+        scheduler.finish()
+        if now <= job.deadline <= end { on_time[job.task] += 1 }
+      }
+      :pause(pause) => {
+        visit(:paused(now, pause))
+        pauses += 1
+        paused_ticks += min(pause.until, end) - now
+        now = pause.until
+      }
+      :sleep(until) => now = until
+      :busy(_) => panic("each job is finished before the next decision")
+    }
+  }
+
+  tallies = List.filled_by(tasks.size, index => {
+    due = jobs_due(tasks[index], end)
+    Tally { due, missed: due - on_time[index] }
+  })
+
+  Score { tallies, pauses, paused_ticks }
+}
+
+fn record(tasks: [Task], policy: Policy, end: Time) -> Run {
+  var events = List<Event>()
+  score = play(tasks, policy, end, event => events.push(event))
+  Run { events, score }
+}
+
+// This is worked out from the task, so that a scheduler can't hide a miss by never starting the
+// job.
+fn jobs_due(task: Task, end: Time) -> Int {
+  first = task.first_deadline()
+  if first > end { 0 } else { (end - first) / task.period + 1 }
+}

@@ -1,0 +1,102 @@
+import idle { Job, NoTasks, Pause, Task, max_ticks }
+import random
+import ../simulation { Event, Policy, Run, Score, Tally, compare, play }
+import ./plain { Plain, nth_job }
+import ./samples { random_tasks }
+
+const billing = Task { name: "billing", period: 40, cost: 8 }
+const check = Task { name: "check", period: 20, cost: 2, deadline: 5, offset: 4 }
+
+expect compare([], 10) fails NoTasks {}
+
+test "a pause saves the check that the always-busy scheduler makes late" {
+  both = compare([billing, check], 40)
+  bill = Job { task: 0, release: 0, deadline: 40, cost: 8 }
+  first = Job { task: 1, release: 4, deadline: 9, cost: 2 }
+  second = Job { task: 1, release: 24, deadline: 29, cost: 2 }
+  pause = Pause { held: bill, latest_safe_start: -1, protects: first, until: 4 }
+  expect both.lookahead.events
+    == [:paused(0, pause), :ran(4, first), :ran(6, bill), :ran(24, second)]
+  expect both.always_busy.events == [:ran(0, bill), :ran(8, first), :ran(24, second)]
+  expect both.lookahead.score.tallies.map(tally => tally.missed) == [0, 0]
+  expect both.always_busy.score.tallies.map(tally => tally.missed) == [0, 1]
+}
+
+test "a run that ends in a pause counts only the part before its end" {
+  score = play([billing, check], :lookahead, 3, _ => {})
+  expect score.pauses == 1 and score.paused_ticks == 3
+}
+
+test "a job that never got to start has missed, in a run of any length" {
+  hog = Task { name: "hog", period: max_ticks, cost: max_ticks }
+  tick = Task { name: "tick", period: 1, cost: 1, offset: 1 }
+  score = play([hog, tick], :always_busy, max_ticks, _ => {})
+  due = max_ticks - 1
+  expect score.tallies == [Tally { due: 1, missed: 0 }, Tally { due, missed: due }]
+}
+
+test "both runs match the plain scheduler's, with misses counted job by job" (seed: u32, end: u8) {
+  var rng = random.new(seed)
+  tasks = random_tasks(edit rng)
+  both = compare(tasks, end)
+  expect both.lookahead == plain_run(tasks, :lookahead, end)
+  expect both.always_busy == plain_run(tasks, :always_busy, end)
+}
+
+// This looks only at the events, as a user who doubted the scheduler would.
+test "jobs run in turn, once each, and every pause ends in time" (seed: u32) {
+  var rng = random.new(seed)
+  tasks = random_tasks(edit rng)
+  var free_at = 0, started = List.filled(tasks.size, 0)
+  _ = play(tasks, each(Policy.all), 500, event => match event {
+    :ran(start, job) => {
+      expect start >= free_at and start >= job.release
+      expect job == nth_job(tasks, job.task, started[job.task])
+      started[job.task] += 1
+      free_at = start + job.cost
+    }
+    :paused(start, pause) => {
+      expect free_at <= start < pause.until <= pause.protects.release
+      expect pause.protects == nth_job(tasks, pause.protects.task, started[pause.protects.task])
+      expect pause.held.release <= start and pause.protects.deadline < pause.held.deadline
+      free_at = pause.until
+    }
+  })
+}
+
+fn plain_run(tasks: [Task], policy: Policy, end: Int) -> Run {
+  var plain = Plain(tasks), events = List<Event>(), free_at = 0, paused_ticks = 0, is_paused = false
+  for now in 0..end {
+    if now >= free_at {
+      plain.finish()
+      decision = plain.decide(now, looks_ahead: policy == :lookahead)
+      is_paused = decision is :pause(_)
+      if decision is :run(job) {
+        events.push(:ran(now, job))
+        free_at = now + job.cost
+      } else if decision is :pause(pause) {
+        events.push(:paused(now, pause))
+        free_at = pause.until
+      }
+    }
+
+    if is_paused { paused_ticks += 1 }
+  }
+
+  tallies = List.filled_by(tasks.size, index => plain_tally(tasks, index, events, end))
+  pauses = events.count(event => event is :paused(_, _))
+  Run { events, score: Score { tallies, pauses, paused_ticks } }
+}
+
+fn plain_tally(tasks: [Task], index: Size, events: [Event], end: Int) -> Tally {
+  var due = 0, missed = 0
+  loop {
+    job = nth_job(tasks, index, due)
+    if job.deadline > end { return Tally { due, missed } }
+    due += 1
+    was_on_time = events.any(
+      event => event is :ran(start, ran) and ran == job and start + job.cost <= job.deadline
+    )
+    if not was_on_time { missed += 1 }
+  }
+}
