@@ -3,6 +3,7 @@
 
 pub module
 
+import unicode
 import ./idle { Job, NoTasks, Pause, Scheduler, Task, Time }
 
 // The always-busy scheduler is the same one without its pauses.
@@ -70,6 +71,55 @@ pub fn play(tasks: [Task], policy: Policy, end: Time, visit: fn(Event)) -> Score
 
   Score { tallies, pauses, paused_ticks }
 }
+
+// Lists every pause and every late job that ran, and then both policies' misses side by side.
+pub fn Comparison.report(self) -> Text {
+  score = @lookahead.score
+  pauses = "{score.pauses.with_noun("pause", "pauses")}, for {score.paused_ticks} of {@end} ticks"
+  sections = [
+    "With lookahead ({pauses}):\n{@incidents(@lookahead)}",
+    "Always busy:\n{@incidents(@always_busy)}",
+    "Missed deadlines:\n{@misses()}",
+  ]
+
+  sections.join("\n")
+}
+
+fn Comparison.incidents(self, run: Run) -> Text {
+  rows = run.events.filter_map(event => @incident(event))
+  if rows.is_empty() { return "no job ran late\n" }
+  unicode.format_table(rows, [:right])
+}
+
+// A job whose deadline is after the run's end isn't judged, so it's left out here as in the
+// tallies.
+fn Comparison.incident(self, event: Event) -> List<Text>? {
+  match event {
+    :paused(start, pause) => {
+      protects = "{@name(pause.protects)} (released {pause.protects.release}"
+        + ", due {pause.protects.deadline})"
+      ["{start}..{pause.until}", "pause", "{@name(pause.held)} waits to protect {protects}"]
+    }
+    :ran(start, job) => {
+      finish = start + job.cost
+      if finish <= job.deadline or job.deadline > @end { return none }
+      ["{start}..{finish}", "late", "{@name(job)} was due at {job.deadline}"]
+    }
+  }
+}
+
+fn Comparison.misses(self) -> Text {
+  var rows: List<List<Text>> = [["task", "jobs due", "lookahead", "always busy"]]
+  for index, task in @tasks {
+    patient = @lookahead.score.tallies[index]
+    busy = @always_busy.score.tallies[index]
+    rows.push([task.name, "{patient.due}", "{patient.missed}", "{busy.missed}"])
+  }
+
+  unicode.format_table(rows, [:left, :right, :right, :right])
+}
+
+fn Comparison.name(self, job: Job) -> Str { @tasks[job.task].name }
 
 fn record(tasks: [Task], policy: Policy, end: Time) -> Run {
   var events = List<Event>()
