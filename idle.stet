@@ -7,9 +7,11 @@
 
 pub module
 
-// With this limit, a time plus a period plus a deadline fits in an Int. It's 73 years of
-// nanoseconds.
-pub const max_ticks = 1 << 61
+// With this limit, a deadline plus a cost fits in an Int. It's 36 years of nanoseconds.
+pub const max_ticks = 1 << 60
+
+// The clock's last reading, plus a period, plus a task's deadline.
+const last_deadline = 3 * max_ticks
 
 // A reading of the clock, which starts at 0.
 pub type Time = Int where 0 <= it <= max_ticks
@@ -36,7 +38,7 @@ pub data Job {
   task: Size,
   release: Int where 0 <= it <= 2 * max_ticks,
   // The job is late if it finishes after this time.
-  deadline: Int where 0 <= it <= 3 * max_ticks,
+  deadline: Int where 0 <= it <= last_deadline,
   cost: Span,
 }
 
@@ -93,7 +95,7 @@ pub fn Scheduler.decide(edit self, now: Time) -> Decision {
   // Every job ahead of the first ready one is upcoming and more urgent. These describe the ones
   // passed so far: their total cost, their first release, the time by which they need the
   // processor, and which of them sets that time.
-  var work = i128(0), next_release = Int.max_value(), needed_by = Int.max_value(), tightest = 0
+  var work = 0, next_release = Int.max_value(), needed_by = Int.max_value(), tightest = 0
   for at in 0..@order.size {
     job = @order[at]
     if job.release <= now {
@@ -103,12 +105,13 @@ pub fn Scheduler.decide(edit self, now: Time) -> Decision {
       return :pause(Pause { held: job, latest_safe_start, protects, until: next_release })
     }
 
-    work += job.cost
+    // Work that runs past every deadline gives the same answer, however much more there is.
+    work = min(work + job.cost, last_deadline)
     next_release = min(next_release, job.release)
 
     // This job is late unless the work up to and including it starts by `job.deadline - work`. But
     // none of that work can start before `next_release`, so being free any sooner wouldn't help.
-    start_by = Int(max(job.deadline - work, next_release))
+    start_by = max(job.deadline - work, next_release)
     if start_by < needed_by { (needed_by, tightest) = (start_by, at) }
   }
 
