@@ -7,6 +7,8 @@
 
 pub module
 
+import ./rules
+
 // With this limit, a deadline plus a cost fits in an Int. It's 36 years of nanoseconds.
 pub const max_ticks = 1 << 60
 
@@ -78,9 +80,20 @@ pub type Scheduler {
   pub readonly order: List<Job>,
   pub readonly running: Job?,
 }
+  claim @order.size == @periods.size > 0
+  claim rules.has_one_job_for_each_task(@order)
+  claim rules.is_in_order(@order)
+  claim every job in @order { 1 <= job.deadline - job.release <= max_ticks }
 
 // This is the only call that allocates.
 pub fn Scheduler.new(tasks: [Task]) -> Scheduler fails NoTasks {
+  claim fails == tasks.is_empty()
+  claim if succeeds {
+    result.running is none
+      and result.periods == tasks.map(task => task.period)
+      and every job in result.order { rules.is_first_job(job, tasks[job.task]) }
+  }
+
   if tasks.is_empty() { fail NoTasks {} }
   var order = List.filled_by(tasks.size, index => first_job(tasks[index], index))
   order.sort_with(goes_before)
@@ -90,6 +103,27 @@ pub fn Scheduler.new(tasks: [Task]) -> Scheduler fails NoTasks {
 // Starts the most urgent job that is ready, unless that would make a more urgent one late. Only
 // :run changes the scheduler, so it's safe to ask early or to ask again.
 pub fn Scheduler.decide(edit self, now: Time) -> Decision {
+  claim never panics
+  claim never allocates
+  claim terminates
+
+  // A started job is never interrupted.
+  claim if old @running is some(job) { result == :busy(job) } else { result is not :busy(_) }
+  claim if result is :run(job) { @running == job } else { identical(self, old self) }
+
+  // Jobs start in turn, and none is early, repeated or skipped.
+  claim @periods == old @periods
+  claim if result is :run(job) {
+    rules.is_most_urgent_ready(job, old @order, now)
+      and rules.moves_on(old @order, @order, job, @periods[job.task])
+  }
+
+  claim if result is :sleep(until) {
+    until > now
+      and @order.any(job => job.release == until)
+      and every job in @order { until <= job.release }
+  }
+
   if @running is some(job) { return :busy(job) }
 
   // Every job ahead of the first ready one is upcoming and more urgent. These describe the ones
@@ -97,6 +131,13 @@ pub fn Scheduler.decide(edit self, now: Time) -> Decision {
   // processor, and which of them sets that time.
   var work = 0, next_release = Int.max_value(), needed_by = Int.max_value(), tightest = 0
   for at in 0..@order.size {
+    invariant every k in 0..at { now < next_release <= @order[k].release }
+    invariant if at == 0 {
+      next_release == Int.max_value()
+    } else {
+      any k in 0..at { @order[k].release == next_release }
+    }
+
     job = @order[at]
     if job.release <= now {
       latest_safe_start = needed_by - job.cost
@@ -134,6 +175,7 @@ internal fn Scheduler.decide_always_busy(edit self, now: Time) -> Decision {
 // Records that the running job has ended.
 pub fn Scheduler.finish(edit self) {
   require @running is not none
+  claim @running is none and @order == old @order and @periods == old @periods
 
   @running = none
 }
