@@ -118,6 +118,33 @@ pub fn Scheduler.decide(edit self, now: Time) -> Decision {
       and rules.moves_on(old @order, @order, job, @periods[job.task])
   }
 
+  // A job never starts if the lookahead shows that it would make a more urgent one late.
+  claim if result is :run(job) {
+    every k, other in old @order {
+      if other.deadline < job.deadline { not rules.is_made_late((old @order)[..k + 1], job, now) }
+    }
+  }
+
+  // A pause names an upcoming job that is more urgent, and ends by the release of every such job.
+  claim if result is :pause(pause) {
+    rules.is_most_urgent_ready(pause.held, @order, now)
+      and @order.has(pause.protects)
+      and pause.protects.deadline < pause.held.deadline
+      and pause.latest_safe_start < now < pause.until <= pause.protects.release
+      and @order.all(job => job.deadline >= pause.held.deadline or pause.until <= job.release)
+  }
+
+  // There's no pause for nothing. The held job would still be running when more urgent work is
+  // released, which is when the pause ends, and the protected job would be late.
+  claim if result is :pause(pause) {
+    pause.until < now + pause.held.cost
+      and @order.any(job => job.release == pause.until and job.deadline < pause.held.deadline)
+      and any k in 0..@order.size {
+        @order[k] == pause.protects
+          and rules.finish_time(@order[..k + 1], now + pause.held.cost) > pause.protects.deadline
+      }
+  }
+
   claim if result is :sleep(until) {
     until > now
       and @order.any(job => job.release == until)
@@ -138,8 +165,30 @@ pub fn Scheduler.decide(edit self, now: Time) -> Decision {
       any k in 0..at { @order[k].release == next_release }
     }
 
+    invariant work == min(rules.total_cost(@order[..at]), last_deadline)
+    invariant rules.finish_time(@order[..at], now)
+      >= rules.total_cost(@order[..at]) + if at == 0 { now } else { next_release }
+
+    invariant every k in 0..at { needed_by <= rules.room(@order[..k + 1], now) }
+    invariant if at == 0 {
+      needed_by == Int.max_value()
+    } else {
+      0 <= tightest < at
+        and needed_by >= next_release
+        and needed_by >= @order[tightest].deadline - rules.total_cost(@order[..tightest + 1])
+    }
+
     job = @order[at]
     if job.release <= now {
+      prove every k in 0..at {
+        rules.finish_time(@order[..k + 1], now + job.cost) == max(
+          now + job.cost + rules.total_cost(@order[..k + 1]),
+          rules.finish_time(@order[..k + 1], now),
+        )
+      } by {
+        rules.starting_later(@order[..k + 1], now, now + job.cost)
+      }
+
       latest_safe_start = needed_by - job.cost
       if now <= latest_safe_start { return :run(@start(at)) }
       protects = @order[tightest]

@@ -44,3 +44,36 @@ pub spec fn moves_on(before: [Job], after: [Job], started: Job, period: Int) -> 
     }
   }
 }
+
+// When the last of these jobs ends, if the processor is free from `free_at` and they run one after
+// another, each waiting for its release.
+pub spec fn finish_time(jobs: [Job], free_at: Int) -> Int {
+  last = jobs.last() else return free_at
+  max(finish_time(jobs[..jobs.size - 1], free_at), last.release) + last.cost
+}
+
+// Whether starting `ready` now leaves the last of `upcoming` late, and later than it would have
+// been.
+pub spec fn is_made_late(upcoming: [Job], ready: Job, now: Int) -> Bool {
+  last = upcoming.last() else return false
+  finish = finish_time(upcoming, now + ready.cost)
+  finish > last.deadline and finish > finish_time(upcoming, now)
+}
+
+// The rest is only for the proof.
+
+pub spec fn total_cost(jobs: [Job]) -> Int { jobs.sum(job => Int(job.cost)) }
+
+// How long the processor can be kept from these jobs without making the last of them late.
+pub spec fn room(jobs: [Job], now: Int) -> Int {
+  last = jobs.last() else return now
+  max(last.deadline, finish_time(jobs, now)) - total_cost(jobs)
+}
+
+// After a later start, the jobs either run back to back or end when they would have anyway.
+pub proof fn starting_later(jobs: [Job], early: Int, late: Int) {
+  require early <= late
+  claim finish_time(jobs, late) == max(late + total_cost(jobs), finish_time(jobs, early))
+
+  if jobs.size > 0 { starting_later(jobs[..jobs.size - 1], early, late) }
+}
