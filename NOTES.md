@@ -10,8 +10,8 @@
 1. A started job is never interrupted by another job.
 2. Every deliberate pause names the upcoming job it protects, and ends by that job's release.
 3. A job never starts if the lookahead shows it would make a more urgent one late.
-4. There's no pause for nothing: the held job would delay more urgent work, and the protected job
-   would be late.
+4. There's no pause for nothing: the held job would delay more urgent work, and the lookahead shows
+   the protected job late.
 5. No job starts before its release, runs twice or is skipped.
 6. A simulated run shows every pause, and judges both schedulers on the same jobs.
 
@@ -22,7 +22,8 @@
 - A pause isn't filled with a less urgent job, even one that would fit.
 - If several upcoming jobs are at risk, the pause names the one that needs the processor soonest, and
   the more urgent one in a tie.
-- An upcoming job that will be late anyway is still protected from being delayed further.
+- If the lookahead shows an upcoming job late even with the processor left idle, no less urgent job may
+  delay it, or the jobs ahead of it, at all. It may yet fit in a gap, though the pause may not help.
 - A task's cost may exceed its deadline, and its deadline may exceed its period.
 - A simulated run judges the jobs whose deadlines are at or before its end. One that hasn't started
   by then has missed.

@@ -14,6 +14,7 @@ pub const max_ticks = 1 << 60
 
 // The clock's last reading, plus a period, plus a task's deadline.
 const last_deadline = 3 * max_ticks
+const past_every_deadline = last_deadline + 1
 
 // A reading of the clock, which starts at 0.
 pub type Time = Int where 0 <= it <= max_ticks
@@ -51,7 +52,7 @@ pub data Pause {
   // The last time at which the held job could safely have started. It's in the past, and may be
   // before that job's release, or before 0.
   latest_safe_start: Int,
-  // The upcoming job that would be late if the held one started now.
+  // The upcoming job that the lookahead shows to be late if the held one starts now.
   protects: Job,
   // The next release of any job that is more urgent than the held one.
   until: Int,
@@ -121,7 +122,7 @@ pub fn Scheduler.decide(edit self, now: Time) -> Decision {
   // A job never starts if the lookahead shows that it would make a more urgent one late.
   claim if result is :run(job) {
     every k, other in old @order {
-      if other.deadline < job.deadline { not rules.is_made_late((old @order)[..k + 1], job, now) }
+      if other.deadline < job.deadline { rules.is_unharmed((old @order)[..k + 1], now + job.cost) }
     }
   }
 
@@ -154,9 +155,10 @@ pub fn Scheduler.decide(edit self, now: Time) -> Decision {
   if @running is some(job) { return :busy(job) }
 
   // Every job ahead of the first ready one is upcoming and more urgent. These describe the ones
-  // passed so far: their total cost, their first release, the time by which they need the
-  // processor, and which of them sets that time.
-  var work = 0, next_release = Int.max_value(), needed_by = Int.max_value(), tightest = 0
+  // passed so far: their total cost, their first release, when they'd end if they ran in order,
+  // the time by which they need the processor, and which of them sets that time.
+  var work = 0, next_release = Int.max_value(), end: Int = now
+  var needed_by = Int.max_value(), tightest = 0
   for at in 0..@order.size {
     invariant every k in 0..at { now < next_release <= @order[k].release }
     invariant if at == 0 {
@@ -165,26 +167,28 @@ pub fn Scheduler.decide(edit self, now: Time) -> Decision {
       any k in 0..at { @order[k].release == next_release }
     }
 
-    invariant work == min(rules.total_cost(@order[..at]), last_deadline)
-    invariant rules.finish_time(@order[..at], now)
-      >= rules.total_cost(@order[..at]) + if at == 0 { now } else { next_release }
+    invariant work == min(rules.total_cost(@order[..at]), past_every_deadline)
+    invariant end == min(rules.finish_time(@order[..at], now), past_every_deadline)
+    invariant if at > 0 {
+      rules.finish_time(@order[..at], now) >= next_release + rules.total_cost(@order[..at])
+    }
 
-    invariant every k in 0..at { needed_by <= rules.room(@order[..k + 1], now) }
+    invariant every k in 0..at { rules.can_wait_until(@order[..k + 1], now, needed_by) }
     invariant if at == 0 {
       needed_by == Int.max_value()
     } else {
       0 <= tightest < at
         and needed_by >= next_release
-        and needed_by >= @order[tightest].deadline - rules.total_cost(@order[..tightest + 1])
+        and rules.delayed_finish(@order[..tightest + 1], now, needed_by + 1)
+          > @order[tightest].deadline
     }
 
     job = @order[at]
     if job.release <= now {
+      // The invariants are about an idle processor. This carries them over to one that runs `job`.
       prove every k in 0..at {
-        rules.finish_time(@order[..k + 1], now + job.cost) == max(
-          now + job.cost + rules.total_cost(@order[..k + 1]),
-          rules.finish_time(@order[..k + 1], now),
-        )
+        rules.finish_time(@order[..k + 1], now + job.cost)
+          == rules.delayed_finish(@order[..k + 1], now, now + job.cost)
       } by {
         rules.starting_later(@order[..k + 1], now, now + job.cost)
       }
@@ -196,12 +200,14 @@ pub fn Scheduler.decide(edit self, now: Time) -> Decision {
     }
 
     // Work that runs past every deadline gives the same answer, however much more there is.
-    work = min(work + job.cost, last_deadline)
+    work = min(work + job.cost, past_every_deadline)
+    end = min(max(end, job.release) + job.cost, past_every_deadline)
     next_release = min(next_release, job.release)
 
-    // This job is late unless the work up to and including it starts by `job.deadline - work`. But
-    // none of that work can start before `next_release`, so being free any sooner wouldn't help.
-    start_by = max(job.deadline - work, next_release)
+    // If this job is on time in order, it stays so as long as the work up to and including it
+    // starts by `job.deadline - work`. If it isn't, it may still fit in a gap ahead of a more
+    // urgent job, so none of that work may be delayed at all.
+    start_by = if end <= job.deadline { job.deadline - work } else { next_release }
     if start_by < needed_by { (needed_by, tightest) = (start_by, at) }
   }
 

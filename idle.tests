@@ -105,3 +105,13 @@ test "the largest times and costs don't overflow" {
   last.finish()
   expect last.decide(max_ticks) == :sleep(2 * max_ticks)
 }
+
+// The job released at 2 is only on time if it runs ahead of the more urgent one, and so starts
+// by 13. The two jobs' costs alone would suggest that 14 is soon enough.
+test "a job doesn't take the gap that an urgent one needs before another's release" {
+  var scheduler =
+    Scheduler([task(100, 14), task(100, 2, 5, offset: 20), task(100, 10, 24, offset: 2)])
+  :pause(pause) = scheduler.decide(0) else panic("expected a pause")
+  expect pause.protects.task == 2 and pause.until == 2
+  expect scheduler.decide(2) is :run(Job { task: 2, .. })
+}

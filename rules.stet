@@ -52,28 +52,31 @@ pub spec fn finish_time(jobs: [Job], free_at: Int) -> Int {
   max(finish_time(jobs[..jobs.size - 1], free_at), last.release) + last.cost
 }
 
-// Whether starting `ready` now leaves the last of `upcoming` late, and later than it would have
-// been.
-pub spec fn is_made_late(upcoming: [Job], ready: Job, now: Int) -> Bool {
-  last = upcoming.last() else return false
-  finish = finish_time(upcoming, now + ready.cost)
-  finish > last.deadline and finish > finish_time(upcoming, now)
+// If the processor is taken until `free_at`, either the last of these jobs is still on time, or
+// none of them has had to wait.
+pub spec fn is_unharmed(jobs: [Job], free_at: Int) -> Bool {
+  last = jobs.last() else return true
+  finish_time(jobs, free_at) <= last.deadline or every job in jobs { free_at <= job.release }
 }
 
 // The rest is only for the proof.
 
 pub spec fn total_cost(jobs: [Job]) -> Int { jobs.sum(job => Int(job.cost)) }
 
-// How long the processor can be kept from these jobs without making the last of them late.
-pub spec fn room(jobs: [Job], now: Int) -> Int {
-  last = jobs.last() else return now
-  max(last.deadline, finish_time(jobs, now)) - total_cost(jobs)
+// After a later start, the jobs either run back to back or end when they would have anyway.
+pub spec fn delayed_finish(jobs: [Job], now: Int, free_at: Int) -> Int {
+  max(free_at + total_cost(jobs), finish_time(jobs, now))
 }
 
-// After a later start, the jobs either run back to back or end when they would have anyway.
-pub proof fn starting_later(jobs: [Job], early: Int, late: Int) {
-  require early <= late
-  claim finish_time(jobs, late) == max(late + total_cost(jobs), finish_time(jobs, early))
+pub proof fn starting_later(jobs: [Job], now: Int, free_at: Int) {
+  require now <= free_at
+  claim finish_time(jobs, free_at) == delayed_finish(jobs, now, free_at)
 
-  if jobs.size > 0 { starting_later(jobs[..jobs.size - 1], early, late) }
+  if jobs.size > 0 { starting_later(jobs[..jobs.size - 1], now, free_at) }
+}
+
+pub spec fn can_wait_until(jobs: [Job], now: Int, free_at: Int) -> Bool {
+  last = jobs.last() else return true
+  delayed_finish(jobs, now, free_at) <= last.deadline
+    or every job in jobs { free_at <= job.release }
 }

@@ -35,12 +35,18 @@ pub fn nth_job(tasks: [Task], index: Size, number: Int) -> Job {
 }
 
 // Steps back from the last job's deadline until `ready` would either be out of the way before any
-// of these jobs is released, or leave time for them all.
+// of these jobs is released, or leave time to run them all in order.
 fn latest_safe_start(ready: Job, jobs: [Job]) -> Int {
   deadline = jobs[jobs.size - 1].deadline
   var end: Int = deadline
-  while end > first_release(jobs) and end + jobs.sum(job => Int(job.cost)) > deadline { end -= 1 }
+  while end > first_release(jobs) and played_out(jobs, end) > deadline { end -= 1 }
   end - ready.cost
+}
+
+fn played_out(jobs: [Job], free_at: Int) -> Int {
+  var now = free_at
+  for job in jobs { now = max(now, job.release) + job.cost }
+  now
 }
 
 fn first_release(jobs: [Job]) -> Int {

@@ -100,3 +100,24 @@ fn plain_tally(tasks: [Task], index: Size, events: [Event], end: Int) -> Tally {
     if not was_on_time { missed += 1 }
   }
 }
+
+// With one job for each task, the lookahead sees everything that will happen.
+test "no job that the lookahead saw is late after waiting for a less urgent one" (seed: u32) {
+  var rng = random.new(seed)
+  for _ in 0..50 {
+    tasks = List.filled_by(2 + rng.below(4), _ => {
+      cost = 1 + rng.below(14)
+      deadline = cost + rng.below(25)
+      Task { name: "", period: 1000, cost, deadline, offset: rng.below(25) }
+    })
+
+    var ran = List<(Int, Job)>()
+    _ = play(tasks, :lookahead, 1000, event => if event is :ran(start, job) {
+      end = start + job.cost
+      blockers =
+        ran.filter(((ended, other)) => other.deadline > job.deadline and ended > job.release)
+      expect end <= job.deadline or blockers.is_empty()
+      ran.push((end, job))
+    })
+  }
+}
