@@ -121,3 +121,15 @@ test "no job that the lookahead saw is late after waiting for a less urgent one"
     })
   }
 }
+
+// No scheduler could meet these deadlines. The pauses save two checks, and make billing late.
+test "a job that fits in no gap runs once its deadline is the nearest" {
+  both = compare([Task { ..billing, cost: 30 }, check], 60)
+  starts = both.lookahead.events.filter_map(
+    event => if event is :ran(start, job) and job.task == 0 { some(start) } else { none }
+  )
+
+  expect starts == [26]
+  expect both.lookahead.score.tallies.map(tally => tally.missed) == [1, 1]
+  expect both.always_busy.score.tallies.map(tally => tally.missed) == [0, 3]
+}
