@@ -1,4 +1,93 @@
 # idle
 
 A run-to-completion scheduler that sometimes leaves the processor idle on purpose, because starting
-a long job now would make a coming urgent one late.
+a long job now would make a coming urgent one late. It's for a small controller that runs periodic
+jobs with known costs on one stack.
+
+Add it to a Stet program with `stet add PATH_TO_THIS_FOLDER charger/idle`. The scope, `charger`, is
+yours to choose.
+
+## Simulate your tasks
+```stet
+import charger/idle { Task }
+import charger/idle/simulation
+
+fn main() {
+  tasks = [
+    Task { name: "billing", period: 40, cost: 8 },
+    Task { name: "check", period: 20, cost: 2, deadline: 5, offset: 4 },
+  ]
+
+  Console.print(simulation.compare(tasks, 80).report())
+}
+```
+```text
+With lookahead (2 pauses, for 8 of 80 ticks):
+  0..4  pause  billing waits to protect check (released 4, due 9)
+40..44  pause  billing waits to protect check (released 44, due 49)
+
+Always busy:
+ 8..10  late  check was due at 9
+48..50  late  check was due at 49
+
+Missed deadlines:
+task     jobs due  lookahead  always busy
+billing         2          0            0
+check           4          0            2
+```
+A task is released at its `offset` (0 by default) and then once in each `period`. Its `deadline`
+counts from each release, and is one period by default. A comparison also holds both runs' events
+and scores as data. For a run too long to keep, `simulation.play` hands you each event in turn.
+
+## Run them
+The scheduler reads no clock and calls no job. Make one with `Scheduler(tasks)`, and in your main
+loop call `scheduler.decide(now)`.
+
+| It returns | You |
+|-|-|
+| `:run(job)` | Run the task at position `job.task` to its end, and call `scheduler.finish()`. |
+| `:pause(pause)` | Wait until `pause.until`. `pause.held` is ready, but would endanger `pause.protects`. |
+| `:sleep(until)` | Wait until then. No job is ready. |
+| `:busy(job)` | Start nothing, since `finish` hasn't been called for this job. |
+
+It's safe to ask early, as after an interrupt. Times are in ticks of any length, from 0 to 2^60, so
+extend a timer that wraps. Round each cost up, and include your loop's own overhead in it.
+
+demo/controller.stet is a car charger's main loop to start from, and demo/compare.stet simulates the
+same charger. Build one with `stet build demo/controller.stet -o tmp/controller`.
+
+## How it decides
+The more urgent of two jobs is the one with the earlier deadline. The scheduler keeps each task's
+next job in that order, and walks it once, as far as the first job that is ready. The jobs that it
+passes are upcoming and more urgent. The *lookahead* plays them out in order, each waiting for its
+release, and so finds the ready job's latest safe start. If that has passed, it pauses until the
+first of those releases.
+
+A decision takes about 6 ns with 4 tasks, 70 ns with 64 and 1 µs with 1,024, on an x86-64 server
+(bench/main.stet).
+
+Pausing doesn't guarantee that every deadline is met, so simulate your own tasks.
+- The lookahead sees one job of each task, and not the ones after it.
+- A job that fits in no gap waits until its own deadline is the nearest, and then runs. For such
+  tasks the pauses can cause more misses than they prevent.
+- A late job still runs. After a stall, a task runs once for each release that it missed.
+
+## What's proved
+These hold for every set of tasks and every call of `decide`.
+- Once a job has started, no other starts until `finish` is called.
+- Every pause names an upcoming job that is more urgent than the held one, and ends by its release.
+- A job starts only if each more urgent job in the lookahead is still on time after it, or isn't
+  released until it has ended. That supposes that jobs keep to their costs.
+- There's a pause only if the held job would still be running when a more urgent one is released,
+  and the lookahead then shows the protected job late. There's a sleep only if no job is ready, and
+  it ends at the next release.
+- The job that starts is the most urgent one that has been released. Each task's jobs start in turn,
+  and none is repeated or skipped.
+- `decide` always returns, and never panics or allocates.
+
+**Only tested,** against a plain scheduler on generated tasks and by examples: the exact value of
+`latest_safe_start`, which job a pause names when several are at risk, the always-busy scheduler,
+and the simulation's events, counts and report.
+
+**Checked at run time:** a time, period, cost or deadline that is out of range panics, and so does
+`finish` when no job is running. `Scheduler([])` fails with `NoTasks`.
