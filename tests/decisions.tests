@@ -1,7 +1,7 @@
-import idle { Scheduler }
+import idle { Decision, Scheduler, Task, Time, max_ticks }
 import random
 import ./plain { Plain }
-import ./samples { random_tasks }
+import ./samples { Shape, crowded_tasks, extreme_time, random_tasks }
 
 // The caller is unruly: it asks early, late and in the middle of jobs, and its jobs take any time.
 test "every decision is the plain scheduler's" (seed: u32) {
@@ -17,4 +17,70 @@ test "every decision is the plain scheduler's" (seed: u32) {
 
     now += rng.below(if rng.below(20) == 0 { 30 } else { 3 })
   }
+}
+
+test "so is every decision on large sets and times, with a clock that goes back" (seed: u32) {
+  var rng = random.new(seed)
+  shape = each(Shape.all)
+  _ = check_decisions(shape.tasks(edit rng), shape, edit rng)
+}
+
+test "so is every decision on 300 tasks" {
+  var rng = random.new(1)
+  expect check_decisions(crowded_tasks(edit rng, 300), :crowded, edit rng).any(is_pause)
+}
+
+// Without this, a change to the samples could leave the tests above with nothing to find.
+test "each shape of task set leads to every kind of decision" {
+  var rng = random.new(1), seen = List<Decision>()
+  shape = each(Shape.all)
+  for _ in 0..20 {
+    seen.append(check_decisions(shape.tasks(edit rng), shape, edit rng))
+  }
+
+  expect seen.count(is_pause) >= 20
+  expect seen.count(decision => decision is :run(_)) >= 20
+  expect seen.count(decision => decision is :sleep(_)) >= 20
+  expect seen.count(decision => decision is :busy(_)) >= 20
+}
+
+fn is_pause(decision: Decision) -> Bool { decision is :pause(_) }
+
+// Asks both schedulers at the same times, and returns the decisions that they agreed on.
+fn check_decisions(tasks: [Task], shape: Shape, edit rng: random.Rng) -> List<Decision> {
+  var scheduler = Scheduler(tasks), plain = Plain(tasks), now = shape.start
+  List.filled_by(100, _ => {
+    decision = scheduler.decide(now)
+    expect decision == plain.decide(now)
+    if scheduler.running is not none and rng.below(4) > 0 {
+      scheduler.finish()
+      plain.finish()
+    }
+
+    now = next_reading(now, decision, shape, edit rng)
+    decision
+  })
+}
+
+// The clock mostly creeps on. It also goes back, and jumps to either side of the times at which
+// the last decision should change.
+fn next_reading(now: Time, last: Decision, shape: Shape, edit rng: random.Rng) -> Time {
+  reading = match (rng.below(8), last) {
+    (0, _) => now - rng.below(12) * shape.unit
+    (1 | 2, :pause(pause)) => pause.latest_safe_start + rng.below(2)
+    (3 | 4, :pause(pause)) => pause.until - rng.below(2)
+    (1..=4, :sleep(until)) => until - rng.below(2)
+    (5, _) if shape == :extreme => extreme_time(edit rng)
+    else => now + rng.below(4) * shape.unit
+  }
+
+  reading.clamp(0, max_ticks)
+}
+
+test "a clock that goes back repeats no job, and starts none early" {
+  var scheduler = Scheduler([Task { name: "tick", period: 10, cost: 1, offset: 5 }])
+  expect scheduler.decide(5) is :run(first) and first.release == 5
+  expect scheduler.decide(0) is :busy(_)
+  scheduler.finish()
+  expect scheduler.decide(each(0, 5, 14)) == :sleep(15)
 }

@@ -34,18 +34,23 @@ pub fn nth_job(tasks: [Task], index: Size, number: Int) -> Job {
   Job { task: index, release, deadline, cost: task.cost }
 }
 
-// Steps back from the last job's deadline until `ready` would either be out of the way before any
-// of these jobs is released, or leave time to run them all in order.
+// Searches by halves for the last time at which `ready` could end, and either be out of the way
+// before any of these jobs is released, or leave time to run them all in order.
 fn latest_safe_start(ready: Job, jobs: [Job]) -> Int {
   deadline = jobs[jobs.size - 1].deadline
-  var end: Int = deadline
-  while end > first_release(jobs) and played_out(jobs, end) > deadline { end -= 1 }
-  end - ready.cost
+  var safe = first_release(jobs), too_late: Int = deadline
+  while too_late - safe > 1 {
+    middle = safe + (too_late - safe) / 2
+    if played_out(jobs, middle) <= deadline { safe = middle } else { too_late = middle }
+  }
+
+  safe - ready.cost
 }
 
-fn played_out(jobs: [Job], free_at: Int) -> Int {
-  var now = free_at
-  for job in jobs { now = max(now, job.release) + job.cost }
+// A few of the largest costs add up to more than an Int holds.
+fn played_out(jobs: [Job], free_at: Int) -> i128 {
+  var now: i128 = free_at
+  for job in jobs { now = max(now, i128(job.release)) + i128(job.cost) }
   now
 }
 

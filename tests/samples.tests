@@ -1,4 +1,4 @@
-import idle { Task }
+import idle { Task, Time, max_ticks }
 import random
 
 // Makes a few tasks from small numbers, so that ties are common. Some sets are light and some are
@@ -12,4 +12,74 @@ pub fn random_tasks(edit rng: random.Rng) -> List<Task> {
     deadline = if rng.below(2) == 0 { none } else { some(1 + rng.below(period + 8)) }
     Task { name: "task {index}", period, cost, deadline, offset: rng.below(12) }
   })
+}
+
+// Stretched by this, the samples' longest times are close to `max_ticks`.
+const huge_unit = max_ticks / 128
+
+// The kinds of task set. A test's clock begins at `start`, and moves a few `unit`s at a time.
+pub table Shape | start: Time     | unit: Int {
+  small         | 0               | 1
+  crowded       | 0               | 3
+  late          | max_ticks - 300 | 1
+  huge          | 0               | huge_unit
+  extreme       | 0               | 1
+}
+
+pub fn Shape.tasks(self, edit rng: random.Rng) -> List<Task> {
+  match self {
+    :small => random_tasks(edit rng)
+    :crowded => crowded_tasks(edit rng, rng.between(7, 60))
+    :late => random_tasks(edit rng).map(task => Task { ..task, offset: task.offset + @start })
+    :huge => random_tasks(edit rng).map(task => nudged(edit rng, stretched(task, huge_unit)))
+    :extreme => List.filled_by(rng.between(1, 24), _ => extreme_task(edit rng))
+  }
+}
+
+// Makes short tasks with tight deadlines and long ones with loose deadlines, so that many upcoming
+// jobs are ahead of a ready one.
+pub fn crowded_tasks(edit rng: random.Rng, count: Size) -> List<Task> {
+  List.filled_by(count, index => {
+    is_long = rng.below(4) == 0
+    period = count * if is_long { rng.between(20, 40) } else { rng.between(3, 8) }
+    cost = if is_long { rng.between(5, 30) } else { rng.between(1, 3) }
+    deadline = if is_long { period } else { rng.between(2, 30) }
+    Task { name: "task {index}", period, cost, deadline, offset: rng.below(count * 4) }
+  })
+}
+
+// The same task, in ticks that are `factor` times as short.
+pub fn stretched(task: Task, factor: Int) -> Task {
+  Task {
+    name: task.name,
+    period: task.period * factor,
+    cost: task.cost * factor,
+    deadline: task.deadline.map(deadline => deadline * factor),
+    offset: task.offset * factor,
+  }
+}
+
+// Turns some ties into near misses.
+fn nudged(edit rng: random.Rng, task: Task) -> Task {
+  Task { ..task, cost: task.cost + rng.between(-1, 1), offset: task.offset + rng.below(2) }
+}
+
+fn extreme_task(edit rng: random.Rng) -> Task {
+  Task {
+    name: "extreme",
+    period: max(1, extreme_time(edit rng)),
+    cost: max(1, extreme_time(edit rng)),
+    deadline: if rng.below(3) == 0 { none } else { some(max(1, extreme_time(edit rng))) },
+    offset: extreme_time(edit rng),
+  }
+}
+
+// Usually a time at one end of the range, or in its middle.
+pub fn extreme_time(edit rng: random.Rng) -> Time {
+  match rng.below(4) {
+    0 => rng.below(4)
+    1 => max_ticks / 2 + rng.between(-1, 1)
+    2 => max_ticks - rng.below(4)
+    else => rng.between(0, max_ticks)
+  }
 }
