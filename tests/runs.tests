@@ -2,12 +2,13 @@ import idle { Job, NoTasks, Pause, Task, max_ticks }
 import random
 import ../simulation { Event, Policy, Run, Score, Tally, compare, play }
 import ./plain { Plain, nth_job }
-import ./samples { random_tasks }
+import ./samples { crowded_tasks, random_tasks, stretched }
 
 const billing = Task { name: "billing", period: 40, cost: 8 }
 const check = Task { name: "check", period: 20, cost: 2, deadline: 5, offset: 4 }
 
 expect compare([], 10) fails NoTasks {}
+expect play([], :lookahead, 10, _ => {}) fails NoTasks {}
 
 test "a pause saves the check that the always-busy scheduler makes late" {
   both = compare([billing, check], 40)
@@ -41,6 +42,70 @@ test "both runs match the plain scheduler's, with misses counted job by job" (se
   both = compare(tasks, end)
   expect both.lookahead == plain_run(tasks, :lookahead, end)
   expect both.always_busy == plain_run(tasks, :always_busy, end)
+}
+
+test "so do both runs of many tasks" (seed: u32) {
+  var rng = random.new(seed)
+  tasks = crowded_tasks(edit rng, rng.between(7, 40))
+  both = compare(tasks, 200)
+  expect both.lookahead == plain_run(tasks, :lookahead, 200)
+  expect both.always_busy == plain_run(tasks, :always_busy, 200)
+}
+
+// A plain run takes a step for each tick, so a run on large times is compared with a small one.
+test "a run is the same in the shortest ticks that fit" (seed: u32, length: u8) {
+  var rng = random.new(seed)
+  tasks = random_tasks(edit rng)
+  factor = max_ticks / max(128, Int(length))
+  small = compare(tasks, length)
+  large = compare(tasks.map(task => stretched(task, factor)), factor * length)
+  expect large.lookahead == retimed(small.lookahead, factor, 0)
+  expect large.always_busy == retimed(small.always_busy, factor, 0)
+}
+
+test "a run is the same if it ends at the clock's last tick" (seed: u32, length: u8) {
+  var rng = random.new(seed)
+  tasks = random_tasks(edit rng)
+  end = 12 + Int(length)  // This is after every offset.
+  delay = max_ticks - end
+  early = compare(tasks, end)
+  late = compare(tasks.map(task => Task { ..task, offset: task.offset + delay }), max_ticks)
+  expect late.lookahead == retimed(early.lookahead, 1, delay)
+  expect late.always_busy == retimed(early.always_busy, 1, delay)
+}
+
+// The same run, stretched by `factor` and then moved `delay` ticks later.
+fn retimed(run: Run, factor: Int, delay: Int) -> Run {
+  events: List<Event> = run.events.map(event => match event {
+    :ran(start, job) => :ran(start * factor + delay, retimed_job(job, factor, delay))
+    :paused(start, pause) => :paused(start * factor + delay, Pause {
+      held: retimed_job(pause.held, factor, delay),
+      latest_safe_start: pause.latest_safe_start * factor + delay,
+      protects: retimed_job(pause.protects, factor, delay),
+      until: pause.until * factor + delay,
+    })
+  })
+
+  Run { events, score: Score { ..run.score, paused_ticks: run.score.paused_ticks * factor } }
+}
+
+fn retimed_job(job: Job, factor: Int, delay: Int) -> Job {
+  Job {
+    task: job.task,
+    release: job.release * factor + delay,
+    deadline: job.deadline * factor + delay,
+    cost: job.cost * factor,
+  }
+}
+
+test "play hands over the events that compare keeps, and gives the same score" (seed: u32) {
+  var rng = random.new(seed), events = List<Event>()
+  tasks = random_tasks(edit rng)
+  policy = each(Policy.all)
+  score = play(tasks, policy, 300, event => events.push(event))
+  both = compare(tasks, 300)
+  expect Run { events, score }
+    == if policy == :lookahead { both.lookahead } else { both.always_busy }
 }
 
 // This looks only at the events, as a user who doubted the scheduler would.
