@@ -120,10 +120,17 @@ pub fn Scheduler.decide(edit self, now: Time) -> Decision {
   }
 
   // A job never starts if the lookahead shows that it would make a more urgent one late.
-  claim if result is :run(job) {
-    every k, other in old @order {
-      if other.deadline < job.deadline { rules.is_unharmed((old @order)[..k + 1], now + job.cost) }
+  claim if result is :run(job) { rules.is_safe_start(old @order, job, now) }
+
+  // The latest safe start is exact, and the protected job is the first that a later one would harm.
+  claim if result is :pause(pause) {
+    every start: Int {
+      rules.is_safe_start(@order, pause.held, start) == (start <= pause.latest_safe_start)
     }
+  }
+
+  claim if result is :pause(pause) {
+    rules.is_first_harmed(pause.protects, @order, pause.latest_safe_start + 1 + pause.held.cost)
   }
 
   // A pause names an upcoming job that is more urgent, and ends by the release of every such job.
@@ -161,36 +168,24 @@ pub fn Scheduler.decide(edit self, now: Time) -> Decision {
   var needed_by = Int.max_value(), tightest = 0
   for at in 0..@order.size {
     invariant every k in 0..at { now < next_release <= @order[k].release }
-    invariant if at == 0 {
-      next_release == Int.max_value()
-    } else {
-      any k in 0..at { @order[k].release == next_release }
-    }
-
+    invariant next_release == rules.first_release(@order[..at])
     invariant work == min(rules.total_cost(@order[..at]), past_every_deadline)
     invariant end == min(rules.finish_time(@order[..at], now), past_every_deadline)
-    invariant if at > 0 {
-      rules.finish_time(@order[..at], now) >= next_release + rules.total_cost(@order[..at])
-    }
-
-    invariant every k in 0..at { rules.can_wait_until(@order[..k + 1], now, needed_by) }
-    invariant if at == 0 {
-      needed_by == Int.max_value()
-    } else {
-      0 <= tightest < at
-        and needed_by >= next_release
-        and rules.delayed_finish(@order[..tightest + 1], now, needed_by + 1)
-          > @order[tightest].deadline
-    }
+    invariant rules.total_cost(@order[..at]) <= rules.finish_time(@order[..at], now)
+    invariant rules.is_soonest_need(@order, at, now, needed_by, tightest)
+    invariant needed_by >= 0
 
     job = @order[at]
     if job.release <= now {
-      // The invariants are about an idle processor. This carries them over to one that runs `job`.
-      prove every k in 0..at {
-        rules.finish_time(@order[..k + 1], now + job.cost)
-          == rules.delayed_finish(@order[..k + 1], now, now + job.cost)
+      prove rules.is_lookahead(@order, at, now, needed_by, tightest)
+      prove every start: Int {
+        rules.is_safe_start(@order, job, start) == (at == 0 or start + job.cost <= needed_by)
       } by {
-        rules.starting_later(@order[..k + 1], now, now + job.cost)
+        rules.safe_until(@order, at, now, needed_by, tightest, start)
+      }
+
+      proof if at > 0 {
+        rules.tightest_is_harmed(@order, at, now, needed_by, tightest)
       }
 
       latest_safe_start = needed_by - job.cost
@@ -208,6 +203,7 @@ pub fn Scheduler.decide(edit self, now: Time) -> Decision {
     // starts by `job.deadline - work`. If it isn't, it may still fit in a gap ahead of a more
     // urgent job, so none of that work may be delayed at all.
     start_by = if end <= job.deadline { job.deadline - work } else { next_release }
+    prove start_by == rules.needed_by(@order[..at + 1], now)
     if start_by < needed_by { (needed_by, tightest) = (start_by, at) }
   }
 

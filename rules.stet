@@ -59,24 +59,98 @@ pub spec fn is_unharmed(jobs: [Job], free_at: Int) -> Bool {
   finish_time(jobs, free_at) <= last.deadline or every job in jobs { free_at <= job.release }
 }
 
+// Starting `job` at `start` harms none of the more urgent jobs in `order`.
+pub spec fn is_safe_start(order: [Job], job: Job, start: Int) -> Bool {
+  every k, other in order {
+    if other.deadline < job.deadline { is_unharmed(order[..k + 1], start + job.cost) }
+  }
+}
+
+// Of the jobs that are harmed if the processor is taken until `free_at`, `job` is the most urgent.
+pub spec fn is_first_harmed(job: Job, order: [Job], free_at: Int) -> Bool {
+  any k in 0..order.size {
+    order[k] == job
+      and not is_unharmed(order[..k + 1], free_at)
+      and every i in 0..k { is_unharmed(order[..i + 1], free_at) }
+  }
+}
+
 // The rest is only for the proof.
 
 pub spec fn total_cost(jobs: [Job]) -> Int { jobs.sum(job => Int(job.cost)) }
 
-// After a later start, the jobs either run back to back or end when they would have anyway.
-pub spec fn delayed_finish(jobs: [Job], now: Int, free_at: Int) -> Int {
-  max(free_at + total_cost(jobs), finish_time(jobs, now))
+pub spec fn first_release(jobs: [Job]) -> Int {
+  claim every job in jobs { result <= job.release }
+  claim jobs.is_empty() or any job in jobs { result == job.release }
+
+  last = jobs.last() else return Int.max_value()
+  min(first_release(jobs[..jobs.size - 1]), last.release)
 }
 
-pub proof fn starting_later(jobs: [Job], now: Int, free_at: Int) {
-  require now <= free_at
-  claim finish_time(jobs, free_at) == delayed_finish(jobs, now, free_at)
+// Jobs that wait for the processor either run back to back, or end when they would have anyway.
+proof fn starting_later(jobs: [Job], now: Int, free_at: Int) {
+  require jobs.size > 0, now <= first_release(jobs)
+  claim finish_time(jobs, free_at) == max(free_at + total_cost(jobs), finish_time(jobs, now))
+  claim finish_time(jobs, now) >= first_release(jobs) + total_cost(jobs)
 
-  if jobs.size > 0 { starting_later(jobs[..jobs.size - 1], now, free_at) }
+  if jobs.size > 1 { starting_later(jobs[..jobs.size - 1], now, free_at) }
 }
 
-pub spec fn can_wait_until(jobs: [Job], now: Int, free_at: Int) -> Bool {
-  last = jobs.last() else return true
-  delayed_finish(jobs, now, free_at) <= last.deadline
-    or every job in jobs { free_at <= job.release }
+// The time by which these upcoming jobs need the processor, for the sake of the last of them.
+pub spec fn needed_by(jobs: [Job], now: Int) -> Int {
+  last = jobs.last() else return Int.max_value()
+  if finish_time(jobs, now) > last.deadline { return first_release(jobs) }
+  last.deadline - total_cost(jobs)
+}
+
+pub proof fn needed_by_is_exact(jobs: [Job], now: Int, free_at: Int) {
+  require jobs.size > 0, every job in jobs { now <= job.release }
+  claim is_unharmed(jobs, free_at) == (free_at <= needed_by(jobs, now))
+  claim needed_by(jobs, now) >= first_release(jobs)
+
+  starting_later(jobs, now, free_at)
+}
+
+// `time` is the soonest that any of the first `count` jobs needs the processor, and the one at
+// `tightest` is the first that needs it then.
+pub spec fn is_soonest_need(order: [Job], count: Int, now: Int, time: Int, tightest: Int) -> Bool {
+  if count == 0 { return time == Int.max_value() }
+  0 <= tightest < count <= order.size
+    and time == needed_by(order[..tightest + 1], now)
+    and every k in 0..count { time <= needed_by(order[..k + 1], now) }
+    and every k in 0..tightest { time < needed_by(order[..k + 1], now) }
+}
+
+// The job at `at` is the first that is ready, and those ahead of it need the processor by `time`.
+pub spec fn is_lookahead(order: [Job], at: Int, now: Int, time: Int, tightest: Int) -> Bool {
+  0 <= at < order.size
+    and is_soonest_need(order, at, now, time, tightest)
+    and every k in 0..order.size { (order[k].deadline < order[at].deadline) == (k < at) }
+    and every k in 0..at { now < order[k].release }
+}
+
+pub proof fn safe_until(order: [Job], at: Int, now: Int, time: Int, tightest: Int, start: Int) {
+  require is_lookahead(order, at, now, time, tightest)
+  claim is_safe_start(order, order[at], start) == (at == 0 or start + order[at].cost <= time)
+
+  free_at = start + order[at].cost
+  prove every k in 0..at {
+    is_unharmed(order[..k + 1], free_at) == (free_at <= needed_by(order[..k + 1], now))
+  } by {
+    needed_by_is_exact(order[..k + 1], now, free_at)
+  }
+}
+
+pub proof fn tightest_is_harmed(order: [Job], at: Int, now: Int, time: Int, tightest: Int) {
+  require at > 0, is_lookahead(order, at, now, time, tightest)
+  claim is_first_harmed(order[tightest], order, time + 1)
+  claim time >= first_release(order[..at])
+  claim time >= now + order[at].cost
+    or finish_time(order[..tightest + 1], now + order[at].cost) > order[tightest].deadline
+
+  needed_by_is_exact(order[..tightest + 1], now, time + 1)
+  needed_by_is_exact(order[..tightest + 1], now, now + order[at].cost)
+  prove every k in 0..tightest { is_unharmed(order[..k + 1], time + 1) } by {
+    needed_by_is_exact(order[..k + 1], now, time + 1)
+  }
 }
