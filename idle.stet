@@ -85,9 +85,15 @@ pub type Scheduler {
   claim rules.has_one_job_for_each_task(@order)
   claim rules.is_in_order(@order)
   claim every job in @order { 1 <= job.deadline - job.release <= max_ticks }
+  // No call interrupts a started job, and that includes any call that's added later.
+  claim every pub method except [finish] {
+    if old @running is not none { identical(self, old self) }
+  }
 
 // This is the only call that allocates.
 pub fn Scheduler.new(tasks: [Task]) -> Scheduler fails NoTasks {
+  claim never panics
+  claim terminates
   claim fails == tasks.is_empty()
   claim if succeeds {
     result.running is none
@@ -121,6 +127,9 @@ pub fn Scheduler.decide(edit self, now: Time) -> Decision {
 
   // A job never starts if the lookahead shows that it would make a more urgent one late.
   claim if result is :run(job) { rules.is_safe_start(old @order, job, now) }
+  claim if result is :run(job) {
+    every other in old @order { not rules.shuts_out(job, now, other) }
+  }
 
   // The latest safe start is exact, and the protected job is the first that a later one would harm.
   claim if result is :pause(pause) {
@@ -153,11 +162,7 @@ pub fn Scheduler.decide(edit self, now: Time) -> Decision {
       }
   }
 
-  claim if result is :sleep(until) {
-    until > now
-      and @order.any(job => job.release == until)
-      and every job in @order { until <= job.release }
-  }
+  claim if result is :sleep(until) { until > now and rules.is_next_release(until, @order) }
 
   if @running is some(job) { return :busy(job) }
 
@@ -212,9 +217,27 @@ pub fn Scheduler.decide(edit self, now: Time) -> Decision {
 
 // Starts the most urgent job that is ready, whatever is about to be released.
 internal fn Scheduler.decide_always_busy(edit self, now: Time) -> Decision {
+  claim never panics
+  claim terminates
+
+  // It keeps the same rules as `decide`, so that only the pauses set the two apart.
+  claim if old @running is some(job) { result == :busy(job) } else { result is not :busy(_) }
+  claim if result is :run(job) { @running == job } else { identical(self, old self) }
+  claim @periods == old @periods
+  claim if result is :run(job) {
+    rules.is_most_urgent_ready(job, old @order, now)
+      and rules.moves_on(old @order, @order, job, @periods[job.task])
+  }
+
+  // It's never idle while a job is ready.
+  claim result is not :pause(_)
+  claim if result is :sleep(until) { until > now and rules.is_next_release(until, @order) }
+
   if @running is some(job) { return :busy(job) }
   var next_release = Int.max_value()
   for at in 0..@order.size {
+    invariant now < next_release == rules.first_release(@order[..at])
+
     release = @order[at].release
     if release <= now { return :run(@start(at)) }
     next_release = min(next_release, release)
@@ -226,6 +249,7 @@ internal fn Scheduler.decide_always_busy(edit self, now: Time) -> Decision {
 // Records that the running job has ended.
 pub fn Scheduler.finish(edit self) {
   require @running is not none
+  claim never allocates
   claim @running is none and @order == old @order and @periods == old @periods
 
   @running = none

@@ -32,6 +32,10 @@ pub spec fn is_most_urgent_ready(job: Job, jobs: [Job], now: Int) -> Bool {
   }
 }
 
+pub spec fn is_next_release(time: Int, jobs: [Job]) -> Bool {
+  jobs.any(job => job.release == time) and every job in jobs { time <= job.release }
+}
+
 // The started job's task has moved on by one period, and every other task is where it was.
 pub spec fn moves_on(before: [Job], after: [Job], started: Job, period: Int) -> Bool {
   after.size == before.size and every job in after {
@@ -48,6 +52,8 @@ pub spec fn moves_on(before: [Job], after: [Job], started: Job, period: Int) -> 
 // When the last of these jobs ends, if the processor is free from `free_at` and they run one after
 // another, each waiting for its release.
 pub spec fn finish_time(jobs: [Job], free_at: Int) -> Int {
+  claim result >= free_at
+
   last = jobs.last() else return free_at
   max(finish_time(jobs[..jobs.size - 1], free_at), last.release) + last.cost
 }
@@ -73,6 +79,13 @@ pub spec fn is_first_harmed(job: Job, order: [Job], free_at: Int) -> Bool {
       and not is_unharmed(order[..k + 1], free_at)
       and every i in 0..k { is_unharmed(order[..i + 1], free_at) }
   }
+}
+
+// `other` is more urgent, has to wait for `job`, and is then late even if it goes next. This
+// doesn't depend on how the lookahead works.
+pub spec fn shuts_out(job: Job, start: Int, other: Job) -> Bool {
+  end = start + job.cost
+  other.deadline < job.deadline and other.release < end and end + other.cost > other.deadline
 }
 
 // The rest is only for the proof.
