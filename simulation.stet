@@ -38,38 +38,72 @@ pub fn compare(tasks: [Task], end: Time) -> Comparison fails NoTasks {
 // Runs the tasks from 0 to `end`, and passes each event to `visit`. It keeps none of them, so a
 // long run takes no more memory than a short one.
 pub fn play(tasks: [Task], policy: Policy, end: Time, visit: fn(Event)) -> Score fails NoTasks {
-  var scheduler = Scheduler(tasks), now = 0, pauses = 0, paused_ticks = 0
-  var on_time = List.filled(tasks.size, 0)
-  while now < end {
-    decision = match policy {
-      :lookahead => scheduler.decide(now)
-      :always_busy => scheduler.decide_always_busy(now)
+  var simulation = Simulation(tasks, policy, end)
+  while simulation.next() is some(event) { visit(event) }
+  simulation.score()
+}
+
+fn record(tasks: [Task], policy: Policy, end: Time) -> Run fails NoTasks {
+  var simulation = Simulation(tasks, policy, end), events = List<Event>()
+  while simulation.next() is some(event) { events.push(event) }
+  Run { events, score: simulation.score() }
+}
+
+// A run that is under way.
+type Simulation {
+  tasks: [Task],
+  policy: Policy,
+  end: Time,
+  scheduler: Scheduler,
+  now: Int = 0,
+  // How many of each task's jobs were due by the end, and have finished on time.
+  on_time: List<Int>,
+  pauses: Int = 0,
+  paused_ticks: Int = 0,
+}
+
+fn Simulation.new(tasks: [Task], policy: Policy, end: Time) -> Simulation fails NoTasks {
+  scheduler = Scheduler(tasks)
+  Simulation { tasks, policy, end, scheduler, on_time: List.filled(tasks.size, 0) }
+}
+
+// Plays the next event to its end, or returns none if the run is over.
+inline fn Simulation.next(edit self) -> Event? {
+  while @now < @end {
+    start: Time = @now
+    decision = match @policy {
+      :lookahead => @scheduler.decide(start)
+      :always_busy => @scheduler.decide_always_busy(start)
     }
 
     match decision {
       :run(job) => {
-        visit(:ran(now, job))
-        now += job.cost
-        scheduler.finish()
-        if now <= job.deadline <= end { on_time[job.task] += 1 }
+        @now += job.cost
+        @scheduler.finish()
+        if @now <= job.deadline <= @end { @on_time[job.task] += 1 }
+        return :ran(start, job)
       }
       :pause(pause) => {
-        visit(:paused(now, pause))
-        pauses += 1
-        paused_ticks += min(pause.until, end) - now
-        now = pause.until
+        @pauses += 1
+        @paused_ticks += min(pause.until, @end) - start
+        @now = pause.until
+        return :paused(start, pause)
       }
-      :sleep(until) => now = until
+      :sleep(until) => @now = until
       :busy(_) => panic("each job is finished before the next decision")
     }
   }
 
-  tallies = List.filled_by(tasks.size, index => {
-    due = jobs_due(tasks[index], end)
-    Tally { due, missed: due - on_time[index] }
+  none
+}
+
+fn Simulation.score(self) -> Score {
+  tallies = List.filled_by(@tasks.size, index => {
+    due = jobs_due(@tasks[index], @end)
+    Tally { due, missed: due - @on_time[index] }
   })
 
-  Score { tallies, pauses, paused_ticks }
+  Score { tallies, pauses: @pauses, paused_ticks: @paused_ticks }
 }
 
 // Lists every pause and every late job that ran, and then both policies' misses side by side.
@@ -120,12 +154,6 @@ fn Comparison.misses(self) -> Text {
 }
 
 fn Comparison.name(self, job: Job) -> Str { @tasks[job.task].name }
-
-fn record(tasks: [Task], policy: Policy, end: Time) -> Run {
-  var events = List<Event>()
-  score = play(tasks, policy, end, event => events.push(event))
-  Run { events, score }
-}
 
 // This is worked out from the task, so that a scheduler can't hide a miss by never starting the
 // job.
