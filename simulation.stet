@@ -4,7 +4,7 @@
 pub module
 
 import unicode
-import ./idle { Job, NoTasks, Pause, Scheduler, Task, Time }
+import ./idle { Job, NoTasks, Pause, Scheduler, Task, Time, max_ticks }
 
 // The always-busy scheduler is the same one without its pauses.
 pub type Policy = lookahead | always_busy
@@ -30,6 +30,10 @@ pub type Comparison {
 
 // Runs the tasks from 0 to `end` under both policies, and keeps every event.
 pub fn compare(tasks: [Task], end: Time) -> Comparison fails NoTasks {
+  claim never panics
+  claim terminates
+  claim fails == tasks.is_empty()
+
   lookahead = record(tasks, :lookahead, end)
   always_busy = record(tasks, :always_busy, end)
   Comparison { tasks, end, lookahead, always_busy }
@@ -38,14 +42,26 @@ pub fn compare(tasks: [Task], end: Time) -> Comparison fails NoTasks {
 // Runs the tasks from 0 to `end`, and passes each event to `visit`. It keeps none of them, so a
 // long run takes no more memory than a short one.
 pub fn play(tasks: [Task], policy: Policy, end: Time, visit: fn(Event)) -> Score fails NoTasks {
+  claim fails == tasks.is_empty()
+
   var simulation = Simulation(tasks, policy, end)
-  while simulation.next() is some(event) { visit(event) }
+  while simulation.next() is some(event) {
+    decreases simulation.ticks_left()
+
+    visit(event)
+  }
+
   simulation.score()
 }
 
 fn record(tasks: [Task], policy: Policy, end: Time) -> Run fails NoTasks {
   var simulation = Simulation(tasks, policy, end), events = List<Event>()
-  while simulation.next() is some(event) { events.push(event) }
+  while simulation.next() is some(event) {
+    decreases simulation.ticks_left()
+
+    events.push(event)
+  }
+
   Run { events, score: simulation.score() }
 }
 
@@ -61,6 +77,13 @@ type Simulation {
   pauses: Int = 0,
   paused_ticks: Int = 0,
 }
+  claim @scheduler.running is none
+  claim @scheduler.order.size == @on_time.size == @tasks.size
+  claim 0 <= @now <= 2 * max_ticks
+  claim 0 <= @pauses <= @paused_ticks <= min(@now, @end)
+  claim every count in @on_time { 0 <= count <= @now }
+
+spec fn Simulation.ticks_left(self) -> Int { max(@end - @now, 0) }
 
 fn Simulation.new(tasks: [Task], policy: Policy, end: Time) -> Simulation fails NoTasks {
   scheduler = Scheduler(tasks)
@@ -69,7 +92,14 @@ fn Simulation.new(tasks: [Task], policy: Policy, end: Time) -> Simulation fails 
 
 // Plays the next event to its end, or returns none if the run is over.
 inline fn Simulation.next(edit self) -> Event? {
+  claim never panics
+  claim terminates
+  claim @tasks == old @tasks and @policy == old @policy and @end == old @end
+  claim if result is none { @ticks_left() == 0 } else { @ticks_left() < (old self).ticks_left() }
+
   while @now < @end {
+    decreases @ticks_left()
+
     start: Time = @now
     decision = match @policy {
       :lookahead => @scheduler.decide(start)
