@@ -76,7 +76,7 @@ NoTasks is Shown {
 }
 
 pub type Scheduler {
-  periods: List<Span>,
+  internal readonly periods: List<Span>,
   // Each task's first job that hasn't started, kept sorted by `goes_before`.
   pub readonly order: List<Job>,
   pub readonly running: Job?,

@@ -5,6 +5,7 @@ pub module
 
 import unicode
 import ./idle { Job, NoTasks, Pause, Scheduler, Task, Time, max_ticks }
+import ./run_rules
 
 // The always-busy scheduler is the same one without its pauses.
 pub type Policy = lookahead | always_busy
@@ -34,6 +35,14 @@ pub fn compare(tasks: [Task], end: Time) -> Comparison fails NoTasks {
   claim terminates
   claim fails == tasks.is_empty()
 
+  // Both runs are of these tasks, and show every job and every pause.
+  claim if succeeds {
+    result.tasks == tasks
+      and result.end == end
+      and run_rules.is_whole_run(result.lookahead.events, tasks, :lookahead, end)
+      and run_rules.is_whole_run(result.always_busy.events, tasks, :always_busy, end)
+  }
+
   lookahead = record(tasks, :lookahead, end)
   always_busy = record(tasks, :always_busy, end)
   Comparison { tasks, end, lookahead, always_busy }
@@ -55,9 +64,13 @@ pub fn play(tasks: [Task], policy: Policy, end: Time, visit: fn(Event)) -> Score
 }
 
 fn record(tasks: [Task], policy: Policy, end: Time) -> Run fails NoTasks {
+  claim fails == tasks.is_empty()
+  claim if succeeds { run_rules.is_whole_run(result.events, tasks, policy, end) }
+
   var simulation = Simulation(tasks, policy, end), events = List<Event>()
   while simulation.next() is some(event) {
     decreases simulation.ticks_left()
+    invariant events == simulation.events
 
     events.push(event)
   }
@@ -76,12 +89,18 @@ type Simulation {
   on_time: List<Int>,
   pauses: Int = 0,
   paused_ticks: Int = 0,
+  events: ProofOnly<List<Event>> = proof_only([]),
 }
   claim @scheduler.running is none
   claim @scheduler.order.size == @on_time.size == @tasks.size
   claim 0 <= @now <= 2 * max_ticks
   claim 0 <= @pauses <= @paused_ticks <= min(@now, @end)
   claim every count in @on_time { 0 <= count <= @now }
+  claim @scheduler.periods == @tasks.map(task => task.period)
+  claim run_rules.is_order_after(@scheduler.order, @tasks, @events)
+  claim run_rules.is_timeline(@events, @tasks, @policy, @end)
+  claim @now >= run_rules.end_of(@events)
+  claim run_rules.hides_no_pause(@scheduler.order, @events, @now)
 
 spec fn Simulation.ticks_left(self) -> Int { max(@end - @now, 0) }
 
@@ -96,6 +115,7 @@ inline fn Simulation.next(edit self) -> Event? {
   claim terminates
   claim @tasks == old @tasks and @policy == old @policy and @end == old @end
   claim if result is none { @ticks_left() == 0 } else { @ticks_left() < (old self).ticks_left() }
+  claim @events == if result is some(event) { old @events + [event] } else { old @events }
 
   while @now < @end {
     decreases @ticks_left()
@@ -111,12 +131,14 @@ inline fn Simulation.next(edit self) -> Event? {
         @now += job.cost
         @scheduler.finish()
         if @now <= job.deadline <= @end { @on_time[job.task] += 1 }
+        @events = proof_only(@events + [:ran(start, job)])
         return :ran(start, job)
       }
       :pause(pause) => {
         @pauses += 1
         @paused_ticks += min(pause.until, @end) - start
         @now = pause.until
+        @events = proof_only(@events + [:paused(start, pause)])
         return :paused(start, pause)
       }
       :sleep(until) => @now = until

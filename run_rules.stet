@@ -1,0 +1,87 @@
+// The terms that the simulation's claims are written in. They judge a run by its tasks and its
+// events alone. None of this is compiled, and it calls none of the code that it judges.
+import ./idle { Job, Pause, Task }
+import ./rules
+import ./simulation { Event, Policy }
+
+pub spec fn jobs_started(events: [Event], task: Int) -> Int {
+  events.count(event => event is :ran(_, job) and job.task == task)
+}
+
+// After these events, `job` is its task's first that hasn't started.
+pub spec fn is_next_job(job: Job, tasks: [Task], events: [Event]) -> Bool {
+  task = tasks.get(job.task) else return false
+  job.release == task.offset + jobs_started(events, job.task) * task.period
+    and job.deadline == job.release + (task.deadline else task.period)
+    and job.cost == task.cost
+}
+
+// `order` has each task's next job, by urgency. There's only one such list.
+pub spec fn is_order_after(order: [Job], tasks: [Task], events: [Event]) -> Bool {
+  order.size == tasks.size
+    and rules.has_one_job_for_each_task(order)
+    and rules.is_in_order(order)
+    and every job in order { is_next_job(job, tasks, events) }
+}
+
+pub spec fn start_of(event: Event) -> Int {
+  match event {
+    :ran(start, _) | :paused(start, _) => start
+  }
+}
+
+pub spec fn end_of(events: [Event]) -> Int {
+  last = events.last() else return 0
+  match last {
+    :ran(start, job) => start + job.cost
+    :paused(_, pause) => pause.until
+  }
+}
+
+// From the end of these events until `time`, no job is ready. So no pause has been left out.
+pub spec fn hides_no_pause(order: [Job], events: [Event], time: Int) -> Bool {
+  time <= end_of(events) or every job in order { time <= job.release }
+}
+
+pub spec fn is_right_pause(pause: Pause, order: [Job], start: Int) -> Bool {
+  rules.is_most_urgent_ready(pause.held, order, start)
+    and pause.latest_safe_start < start < pause.until <= pause.protects.release
+    and rules.is_safe_start(order, pause.held, pause.latest_safe_start)
+    and not rules.is_safe_start(order, pause.held, start)
+    and rules.is_first_harmed(pause.protects, order, pause.latest_safe_start + 1 + pause.held.cost)
+    and pause.protects.deadline < pause.held.deadline
+    and order.any(job => job.deadline < pause.held.deadline and pause.until == job.release)
+    and order.all(job => job.deadline >= pause.held.deadline or pause.until <= job.release)
+}
+
+pub spec fn is_decided_by(event: Event, policy: Policy, order: [Job]) -> Bool {
+  match event {
+    :ran(start, job) => rules.is_most_urgent_ready(job, order, start)
+      and (policy == :always_busy or rules.is_safe_start(order, job, start))
+    :paused(start, pause) => policy == :lookahead and is_right_pause(pause, order, start)
+  }
+}
+
+pub spec fn may_follow(event: Event, earlier: [Event], tasks: [Task], policy: Policy) -> Bool {
+  start_of(event) >= end_of(earlier) and any order: List<Job> {
+    is_order_after(order, tasks, earlier)
+      and hides_no_pause(order, earlier, start_of(event))
+      and is_decided_by(event, policy, order)
+  }
+}
+
+// Each event starts before `end`, and is what the policy has to do after the ones before it.
+pub spec fn is_timeline(events: [Event], tasks: [Task], policy: Policy, end: Int) -> Bool {
+  last = events.last() else return true
+  earlier = events[..events.size - 1]
+  is_timeline(earlier, tasks, policy, end)
+    and start_of(last) < end
+    and may_follow(last, earlier, tasks, policy)
+}
+
+// The timeline also leaves nothing out at its end.
+pub spec fn is_whole_run(events: [Event], tasks: [Task], policy: Policy, end: Int) -> Bool {
+  is_timeline(events, tasks, policy, end) and any order: List<Job> {
+    is_order_after(order, tasks, events) and hides_no_pause(order, events, end)
+  }
+}
