@@ -2,7 +2,7 @@
 // events alone. None of this is compiled, and it calls none of the code that it judges.
 import ./idle { Job, Pause, Task }
 import ./rules
-import ./simulation { Event, Policy }
+import ./simulation { Event, Policy, Score }
 
 pub spec fn jobs_started(events: [Event], task: Int) -> Int {
   events.count(event => event is :ran(_, job) and job.task == task)
@@ -85,3 +85,50 @@ pub spec fn is_whole_run(events: [Event], tasks: [Task], policy: Policy, end: In
     is_order_after(order, tasks, events) and hides_no_pause(order, events, end)
   }
 }
+
+pub spec fn pauses_in(events: [Event]) -> Int { events.count(event => event is :paused(_, _)) }
+
+pub spec fn ticks_paused(events: [Event], end: Int) -> Int {
+  events.sum(event => if event is :paused(start, pause) {
+    min(pause.until, end) - start
+  } else {
+    0
+  })
+}
+
+// The deadline of a task's job, where the first job's number is 0.
+pub spec fn nth_deadline(task: Task, number: Int) -> Int {
+  task.offset + number * task.period + (task.deadline else task.period)
+}
+
+// The task's first `count` jobs are due by `end`.
+pub spec fn are_due(count: Int, task: Task, end: Int) -> Bool {
+  count == 0 or (count > 0 and nth_deadline(task, count - 1) <= end)
+}
+
+// This doesn't depend on the events, so every run of the same tasks is judged on the same jobs.
+pub spec fn is_number_due(count: Int, task: Task, end: Int) -> Bool {
+  are_due(count, task, end) and not are_due(count + 1, task, end)
+}
+
+pub spec fn jobs_on_time(events: [Event], task: Int, end: Int) -> Int {
+  events.count(
+    event => event is :ran(start, job)
+      and job.task == task
+      and start + job.cost <= job.deadline <= end
+  )
+}
+
+pub spec fn is_score_of(score: Score, events: [Event], tasks: [Task], end: Int) -> Bool {
+  score.pauses == pauses_in(events)
+    and score.paused_ticks == ticks_paused(events, end)
+    and score.tallies.size == tasks.size
+    and every index, tally in score.tallies {
+      is_number_due(tally.due, tasks[index], end)
+        and tally.missed == tally.due - jobs_on_time(events, index, end)
+        and 0 <= tally.missed <= tally.due
+    }
+}
+
+// A run's events, however many there are.
+pub spec data History { events: List<Event> }

@@ -43,6 +43,15 @@ pub fn compare(tasks: [Task], end: Time) -> Comparison fails NoTasks {
       and run_rules.is_whole_run(result.always_busy.events, tasks, :always_busy, end)
   }
 
+  // Both are judged on the same jobs, and every job that is due has either run on time or missed.
+  claim if succeeds {
+    run_rules.is_score_of(result.lookahead.score, result.lookahead.events, tasks, end)
+      and run_rules.is_score_of(result.always_busy.score, result.always_busy.events, tasks, end)
+      and every index in 0..tasks.size {
+        result.lookahead.score.tallies[index].due == result.always_busy.score.tallies[index].due
+      }
+  }
+
   lookahead = record(tasks, :lookahead, end)
   always_busy = record(tasks, :always_busy, end)
   Comparison { tasks, end, lookahead, always_busy }
@@ -52,6 +61,12 @@ pub fn compare(tasks: [Task], end: Time) -> Comparison fails NoTasks {
 // long run takes no more memory than a short one.
 pub fn play(tasks: [Task], policy: Policy, end: Time, visit: fn(Event)) -> Score fails NoTasks {
   claim fails == tasks.is_empty()
+  claim if succeeds {
+    any history: run_rules.History {
+      run_rules.is_whole_run(history.events, tasks, policy, end)
+        and run_rules.is_score_of(result, history.events, tasks, end)
+    }
+  }
 
   var simulation = Simulation(tasks, policy, end)
   while simulation.next() is some(event) {
@@ -66,6 +81,9 @@ pub fn play(tasks: [Task], policy: Policy, end: Time, visit: fn(Event)) -> Score
 fn record(tasks: [Task], policy: Policy, end: Time) -> Run fails NoTasks {
   claim fails == tasks.is_empty()
   claim if succeeds { run_rules.is_whole_run(result.events, tasks, policy, end) }
+  claim if succeeds {
+    run_rules.is_score_of(result.score, result.events, tasks, end)
+  }
 
   var simulation = Simulation(tasks, policy, end), events = List<Event>()
   while simulation.next() is some(event) {
@@ -101,6 +119,13 @@ type Simulation {
   claim run_rules.is_timeline(@events, @tasks, @policy, @end)
   claim @now >= run_rules.end_of(@events)
   claim run_rules.hides_no_pause(@scheduler.order, @events, @now)
+  claim @pauses == run_rules.pauses_in(@events)
+  claim @paused_ticks == run_rules.ticks_paused(@events, @end)
+  claim every index, count in @on_time {
+    count == run_rules.jobs_on_time(@events, index, @end)
+      and count <= run_rules.jobs_started(@events, index)
+      and run_rules.are_due(count, @tasks[index], @end)
+  }
 
 spec fn Simulation.ticks_left(self) -> Int { max(@end - @now, 0) }
 
@@ -150,6 +175,8 @@ inline fn Simulation.next(edit self) -> Event? {
 }
 
 fn Simulation.score(self) -> Score {
+  claim run_rules.is_score_of(result, @events, @tasks, @end)
+
   tallies = List.filled_by(@tasks.size, index => {
     due = jobs_due(@tasks[index], @end)
     Tally { due, missed: due - @on_time[index] }
@@ -210,6 +237,8 @@ fn Comparison.name(self, job: Job) -> Str { @tasks[job.task].name }
 // This is worked out from the task, so that a scheduler can't hide a miss by never starting the
 // job.
 fn jobs_due(task: Task, end: Time) -> Int {
+  claim run_rules.is_number_due(result, task, end)
+
   first = task.first_deadline()
   if first > end { 0 } else { (end - first) / task.period + 1 }
 }
