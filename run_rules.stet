@@ -70,8 +70,19 @@ pub spec fn may_follow(event: Event, earlier: [Event], tasks: [Task], policy: Po
   }
 }
 
+pub spec fn names_only(event: Event, tasks: [Task]) -> Bool {
+  match event {
+    :ran(_, job) => job.task < tasks.size
+    :paused(_, pause) => pause.held.task < tasks.size and pause.protects.task < tasks.size
+  }
+}
+
 // Each event starts before `end`, and is what the policy has to do after the ones before it.
 pub spec fn is_timeline(events: [Event], tasks: [Task], policy: Policy, end: Int) -> Bool {
+  claim if result {
+    every event in events { names_only(event, tasks) }
+  }
+
   last = events.last() else return true
   earlier = events[..events.size - 1]
   is_timeline(earlier, tasks, policy, end)

@@ -28,29 +28,22 @@ pub type Comparison {
   pub readonly lookahead: Run,
   pub readonly always_busy: Run,
 }
+  // Both runs are of these tasks, and show every job and every pause.
+  claim run_rules.is_whole_run(@lookahead.events, @tasks, :lookahead, @end)
+  claim run_rules.is_whole_run(@always_busy.events, @tasks, :always_busy, @end)
+  // Both are judged on the same jobs, and every job that is due has either run on time or missed.
+  claim run_rules.is_score_of(@lookahead.score, @lookahead.events, @tasks, @end)
+  claim run_rules.is_score_of(@always_busy.score, @always_busy.events, @tasks, @end)
+  claim every index in 0..@tasks.size {
+    @lookahead.score.tallies[index].due == @always_busy.score.tallies[index].due
+  }
 
 // Runs the tasks from 0 to `end` under both policies, and keeps every event.
 pub fn compare(tasks: [Task], end: Time) -> Comparison fails NoTasks {
   claim never panics
   claim terminates
   claim fails == tasks.is_empty()
-
-  // Both runs are of these tasks, and show every job and every pause.
-  claim if succeeds {
-    result.tasks == tasks
-      and result.end == end
-      and run_rules.is_whole_run(result.lookahead.events, tasks, :lookahead, end)
-      and run_rules.is_whole_run(result.always_busy.events, tasks, :always_busy, end)
-  }
-
-  // Both are judged on the same jobs, and every job that is due has either run on time or missed.
-  claim if succeeds {
-    run_rules.is_score_of(result.lookahead.score, result.lookahead.events, tasks, end)
-      and run_rules.is_score_of(result.always_busy.score, result.always_busy.events, tasks, end)
-      and every index in 0..tasks.size {
-        result.lookahead.score.tallies[index].due == result.always_busy.score.tallies[index].due
-      }
-  }
+  claim if succeeds { result.tasks == tasks and result.end == end }
 
   lookahead = record(tasks, :lookahead, end)
   always_busy = record(tasks, :always_busy, end)
@@ -187,6 +180,9 @@ fn Simulation.score(self) -> Score {
 
 // Lists every pause and every late job that ran, and then both policies' misses side by side.
 pub fn Comparison.report(self) -> Text {
+  claim never panics
+  claim terminates
+
   score = @lookahead.score
   pauses = "{score.pauses.with_noun("pause", "pauses")}, for {score.paused_ticks} of {@end} ticks"
   sections = [
@@ -207,6 +203,9 @@ fn Comparison.incidents(self, run: Run) -> Text {
 // A job whose deadline is after the run's end isn't judged, so it's left out here as in the
 // tallies.
 fn Comparison.incident(self, event: Event) -> List<Text>? {
+  claim (result is none)
+    == (event is :ran(start, job) and (start + job.cost <= job.deadline or job.deadline > @end))
+
   match event {
     :paused(start, pause) => {
       protects = "{@name(pause.protects)} (released {pause.protects.release}"

@@ -1,6 +1,6 @@
-import idle { Task }
+import idle { Task, max_ticks }
 import random
-import ../simulation { compare }
+import ../simulation { Run, compare }
 import ./samples { random_tasks }
 
 const billing = Task { name: "billing", period: 40, cost: 8 }
@@ -39,4 +39,49 @@ test "the report has a line for every pause" (seed: u32) {
   both = compare(random_tasks(edit rng), 300)
   pauses = both.lookahead.events.count(event => event is :paused(_, _))
   expect both.report().count("waits to protect") == pauses
+}
+
+test "the report says what the comparison holds, and nothing else" (seed: u32, end: u8) {
+  var rng = random.new(seed)
+  tasks = random_tasks(edit rng)
+  both = compare(tasks, end)
+  score = both.lookahead.score
+  noun = if score.pauses == 1 { "pause" } else { "pauses" }
+  var lines: List<Text> = [
+    "With lookahead ({score.pauses} {noun}, for {score.paused_ticks} of {end} ticks):",
+  ]
+  lines.append(incident_lines(both.lookahead, tasks, end))
+  lines.append(["", "Always busy:"])
+  lines.append(incident_lines(both.always_busy, tasks, end))
+  lines.append(["", "Missed deadlines:", "task jobs due lookahead always busy"])
+  for index, tally in score.tallies {
+    busy = both.always_busy.score.tallies[index]
+    lines.push("{tasks[index].name} {tally.due} {tally.missed} {busy.missed}")
+  }
+
+  // The first test checks the padding.
+  expect both.report().lines().map(line => line.words().list().join(" ")) == lines
+}
+
+fn incident_lines(run: Run, tasks: [Task], end: Int) -> List<Text> {
+  var lines = List<Text>()
+  for event in run.events {
+    if event is :paused(start, pause) {
+      job = pause.protects
+      names = "{tasks[pause.held.task].name} waits to protect {tasks[job.task].name}"
+      times = "released {job.release}, due {job.deadline}"
+      lines.push("{start}..{pause.until} pause {names} ({times})")
+    } else if event is :ran(start, job) and job.deadline < min(start + job.cost, end + 1) {
+      name = tasks[job.task].name
+      lines.push("{start}..{start + job.cost} late {name} was due at {job.deadline}")
+    }
+  }
+
+  if lines.is_empty() { ["no job ran late"] } else { lines }
+}
+
+test "the report shows a job that ends after the clock's last tick" {
+  hog = Task { name: "hog", period: max_ticks, cost: max_ticks, deadline: 1, offset: max_ticks - 1 }
+  line = "{max_ticks - 1}..{2 * max_ticks - 1}  late  hog was due at {max_ticks}\n"
+  expect compare([hog], max_ticks).report().count(line) == 2
 }
