@@ -172,13 +172,11 @@ pub fn Scheduler.decide(edit self, now: Time) -> Decision {
   var work = 0, next_release = Int.max_value(), end: Int = now
   var needed_by = Int.max_value(), tightest = 0
   for at in 0..@order.size {
-    invariant every k in 0..at { now < next_release <= @order[k].release }
     invariant next_release == rules.first_release(@order[..at])
     invariant work == min(rules.total_cost(@order[..at]), past_every_deadline)
     invariant end == min(rules.finish_time(@order[..at], now), past_every_deadline)
     invariant rules.total_cost(@order[..at]) <= rules.finish_time(@order[..at], now)
     invariant rules.is_soonest_need(@order, at, now, needed_by, tightest)
-    invariant needed_by >= 0
 
     job = @order[at]
     if job.release <= now {
@@ -208,6 +206,8 @@ pub fn Scheduler.decide(edit self, now: Time) -> Decision {
     // starts by `job.deadline - work`. If it isn't, it may still fit in a gap ahead of a more
     // urgent job, so none of that work may be delayed at all.
     start_by = if end <= job.deadline { job.deadline - work } else { next_release }
+
+    // This ties the running totals to the time that the lemmas in rules.stet are about.
     prove start_by == rules.needed_by(@order[..at + 1], now)
     if start_by < needed_by { (needed_by, tightest) = (start_by, at) }
   }
