@@ -25,5 +25,8 @@
 - If the lookahead shows an upcoming job late even with the processor left idle, no less urgent job may
   delay it, or the jobs ahead of it, at all. It may yet fit in a gap, though the pause may not help.
 - A task's cost may exceed its deadline, and its deadline may exceed its period.
+- A clock that goes back isn't refused. Each decision is made for the time that it's given, and a job
+  that has started never comes round again.
+- A pause that outlasts a simulated run is listed whole, but only its ticks before the end are counted.
 - A simulated run judges the jobs whose deadlines are at or before its end. One that hasn't started
   by then has missed.

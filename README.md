@@ -73,21 +73,48 @@ Pausing doesn't guarantee that every deadline is met, so simulate your own tasks
 - A late job still runs. After a stall, a task runs once for each release that it missed.
 
 ## What's proved
-These hold for every set of tasks and every call of `decide`.
-- Once a job has started, no other starts until `finish` is called.
+**The scheduler.** These hold for every set of tasks and every call of `decide`, even if the clock
+goes back. Their terms are in rules.stet.
+- Once a job has started, no other starts, and no call changes the scheduler, until `finish`.
 - Every pause names an upcoming job that is more urgent than the held one, and ends by its release.
 - A job starts only if each more urgent job in the lookahead is still on time after it, or isn't
-  released until it has ended. That supposes that jobs keep to their costs.
+  released until it has ended. So no task's next job, if it's more urgent, is kept waiting until it's
+  too late to run.
+- A pause's `latest_safe_start` is exact. By that rule, the held job could start at any time up to
+  it, and at none after. The pause names the most urgent job that one more tick would harm.
 - There's a pause only if the held job would still be running when a more urgent one is released,
   and the lookahead then shows the protected job late. There's a sleep only if no job is ready, and
   it ends at the next release.
 - The job that starts is the most urgent one that has been released. Each task's jobs start in turn,
   and none is repeated or skipped.
-- `decide` always returns, and never panics or allocates.
+- `Scheduler(tasks)` and `decide` always end, and never panic. The first fails with `NoTasks` just
+  when there are none. `decide` and `finish` never allocate.
 
-**Only tested,** against a plain scheduler on generated tasks and by examples: the exact value of
-`latest_safe_start`, which job a pause names when several are at risk, the always-busy scheduler,
-and the simulation's events, counts and report.
+**The simulation.** These hold for every set of tasks and every length of run. Their terms are in
+run_rules.stet.
+- A comparison's events never overlap, and leave out no job and no pause. Whenever a job is ready
+  before the run's end, an event shows either a job running or a pause.
+- In the run with the lookahead, each start and each pause follows the rules above. The always-busy
+  run never pauses, and starts the most urgent ready job as soon as the processor is free.
+- Both runs are judged on the same jobs, which are those due by the end. A task's misses are exactly
+  those of its jobs that no event shows finishing on time. The number of pauses and the ticks spent
+  in them match the events. `play` returns the score of such a run too.
+- `compare`, `play` and `report` always end, and never panic. `compare` and `play` fail just when
+  there are no tasks.
 
-**Checked at run time:** a time, period, cost or deadline that is out of range panics, and so does
-`finish` when no job is running. `Scheduler([])` fails with `NoTasks`.
+**Where the proofs stop.** They don't say that deadlines are met, or that pausing misses fewer of
+them. They suppose that jobs keep to their costs, that your loop does what `decide` says, that
+memory doesn't run out, and that Stet's own libraries keep their claims. They don't cover the
+callback that you give `play`, and a run that is proved to end may still take very long.
+
+**Only tested:**
+- The report's text, line by line against the events and scores.
+- That `play` hands its callback the events that `compare` keeps.
+- That with one job for each task, no job is late after waiting for a less urgent one.
+- The demos.
+
+Decisions and runs are also compared with a plain scheduler's, on generated tasks. For decisions,
+that includes sets of up to 300 tasks, times up to 2^60 and a clock that goes back.
+
+**Checked at run time,** and tested: a time, period, cost or deadline that is out of range panics,
+and so does `finish` when no job is running.
