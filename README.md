@@ -78,8 +78,8 @@ goes back. Their terms are in rules.stet.
 - Once a job has started, no other starts, and no call changes the scheduler, until `finish`.
 - Every pause names an upcoming job that is more urgent than the held one, and ends by its release.
 - A job starts only if each more urgent job in the lookahead is still on time after it, or isn't
-  released until it has ended. So no task's next job, if it's more urgent, is kept waiting until it's
-  too late to run.
+  released until it has ended. So it never holds up one of those jobs for so long that the job
+  would be late even if it went next.
 - A pause's `latest_safe_start` is exact. By that rule, the held job could start at any time up to
   it, and at none after. The pause names the most urgent job that one more tick would harm.
 - There's a pause only if the held job would still be running when a more urgent one is released,
