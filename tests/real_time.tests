@@ -1,0 +1,51 @@
+// A real job starts and ends between ticks, but the clock that `decide` is given counts whole ones.
+// These tests keep real time in tenths of a tick.
+import idle { Job, Scheduler, Task }
+
+const tenths = 10
+
+// A task that is released once. It `takes` that many tenths, and its other times are in ticks.
+data Work { takes: Int, release: Int, due: Int }
+
+data Finished { job: Job, at: Int }
+
+fn Finished.is_late(self) -> Bool { @at > @job.deadline * tenths }
+
+// What README.md says to give as a task's cost.
+fn advised_cost(takes: Int) -> Int { takes.ceil_div(tenths) }
+
+fn run_in_real_time(works: [Work]) -> List<Finished> {
+  var scheduler = Scheduler(works.map(work => Task {
+    name: "",
+    period: 1000,
+    cost: advised_cost(work.takes),
+    deadline: work.due - work.release,
+    offset: work.release,
+  }))
+
+  var real_time = 0, finished = List<Finished>()
+  while finished.size < works.size {
+    match scheduler.decide(real_time / tenths) {
+      :run(job) => {
+        real_time += works[job.task].takes
+        scheduler.finish()
+        finished.push(Finished { job, at: real_time })
+      }
+      :pause(pause) => real_time = pause.until * tenths
+      :sleep(until) => real_time = until * tenths
+      :busy(_) => panic("each job is finished before the next decision")
+    }
+  }
+
+  finished
+}
+
+// The meter ends at 2.9, when the clock still reads 2. Billing would be safe at 2, but isn't now.
+test "a job that is ready late in a tick doesn't make the check late" {
+  meter = Work { takes: 29, release: 0, due: 4 }
+  billing = Work { takes: 49, release: 0, due: 40 }
+  check = Work { takes: 19, release: 4, due: 9 }
+  finished = run_in_real_time([meter, billing, check])
+  expect not finished.any(one => one.is_late())
+  expect finished.map(one => one.job.task) == [0, 2, 1]
+}
