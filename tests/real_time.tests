@@ -1,6 +1,7 @@
 // A real job starts and ends between ticks, but the clock that `decide` is given counts whole ones.
 // These tests keep real time in tenths of a tick.
 import idle { Job, Scheduler, Task }
+import random
 
 const tenths = 10
 
@@ -48,4 +49,24 @@ test "a job that is ready late in a tick doesn't make the check late" {
   finished = run_in_real_time([meter, billing, check])
   expect not finished.any(one => one.is_late())
   expect finished.map(one => one.job.task) == [0, 2, 1]
+}
+
+// With one job for each task, the lookahead sees everything that will happen.
+test "in real time, no job is late after waiting for a less urgent one" (seed: u32) {
+  var rng = random.new(seed)
+  for _ in 0..50 {
+    works = List.filled_by(rng.between(2, 5), _ => {
+      takes = rng.between(1, 14 * tenths)
+      release = rng.below(25)
+      Work { takes, release, due: release + takes / tenths + rng.between(1, 25) }
+    })
+
+    finished = run_in_real_time(works)
+    for index, one in finished {
+      blockers = finished[..index].filter(
+        other => other.job.deadline > one.job.deadline and other.at > one.job.release * tenths
+      )
+      expect not one.is_late() or blockers.is_empty()
+    }
+  }
 }
