@@ -51,7 +51,11 @@ loop call `scheduler.decide(now)`.
 | `:busy(job)` | Start nothing, since `finish` hasn't been called for this job. |
 
 It's safe to ask early, as after an interrupt. Times are in ticks of any length, from 0 to 2^60, so
-extend a timer that wraps. Round each cost up, and include your loop's own overhead in it.
+extend a timer that wraps.
+
+A cost counts from the reading that you gave `decide`, and a clock reads up to a tick behind. So take
+the job's longest time with your loop's own overhead, round it up, and **add one tick**. With ticks
+of 1 ms, a job that takes 4.9 ms costs 6.
 
 demo/controller.stet is a car charger's main loop to start from, and demo/compare.stet simulates the
 same charger. Build one with `stet build demo/controller.stet -o tmp/controller`.

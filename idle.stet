@@ -26,7 +26,8 @@ pub type Span = Int where 1 <= it <= max_ticks
 pub data Task {
   name: Text,
   period: Span,
-  // The longest that one job takes.
+  // The longest time from the reading that starts a job until its end. A clock reads up to a tick
+  // behind, so round the job's own time up, and add one tick.
   cost: Span,
   // How soon after its release a job has to finish. If it's none, that's one period.
   deadline: Span? = none,

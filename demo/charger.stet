@@ -1,4 +1,5 @@
-// The work of a car charger's controller. A tick is a millisecond.
+// The work of a car charger's controller. A tick is a millisecond. Each cost is the chore's longest
+// time, rounded up, plus the tick that the clock may be behind.
 import idle { Task }
 
 pub table Chore   | period: Int | cost: Int | deadline: Int | offset: Int {

@@ -13,7 +13,7 @@ data Finished { job: Job, at: Int }
 fn Finished.is_late(self) -> Bool { @at > @job.deadline * tenths }
 
 // What README.md says to give as a task's cost.
-fn advised_cost(takes: Int) -> Int { takes.ceil_div(tenths) }
+fn advised_cost(takes: Int) -> Int { takes.ceil_div(tenths) + 1 }
 
 fn run_in_real_time(works: [Work]) -> List<Finished> {
   var scheduler = Scheduler(works.map(work => Task {
