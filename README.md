@@ -72,9 +72,13 @@ A decision takes about 6 ns with 4 tasks, 70 ns with 64 and 1 µs with 1,024, on
 
 Pausing doesn't guarantee that every deadline is met, so simulate your own tasks.
 - The lookahead sees one job of each task, and not the ones after it.
+- It plays jobs in order of urgency, so it may show one late that would really run earlier, in a gap.
+  The pause is then needless. Rarely, it causes a miss where the always-busy scheduler has none.
 - A job that fits in no gap waits until its own deadline is the nearest, and then runs. For such
   tasks the pauses can cause more misses than they prevent.
 - A late job still runs. After a stall, a task runs once for each release that it missed.
+- A simulated job takes its whole cost. A real one that ends early changes what starts next, which
+  can, rarely, lead to a miss that the simulation didn't show.
 
 ## What's proved
 **The scheduler.** These hold for every set of tasks and every call of `decide`, even if the clock

@@ -1,0 +1,65 @@
+// The misses that README.md warns of, and the cases in NOTES.md's open questions. These say what
+// happens today. If the owner decides otherwise, change them along with those files.
+import idle { Pause, Scheduler, Task }
+import ../simulation { Run, compare }
+
+fn misses(run: Run) -> List<Int> { run.score.tallies.map(tally => tally.missed) }
+
+// The lookahead plays the meter after the check, and so finds it late. In fact it fits in 10..20.
+test "a pause for a job that wasn't at risk can cause the only miss" {
+  billing = Task { name: "billing", period: 40, cost: 10, deadline: 27 }
+  meter = Task { name: "meter", period: 40, cost: 10, deadline: 24, offset: 2 }
+  check = Task { name: "check", period: 40, cost: 2, deadline: 2, offset: 20 }
+  both = compare([billing, meter, check], 40)
+  expect both.lookahead.events[0] is :paused(0, pause) and pause.protects.task == 1
+  expect misses(both.lookahead) == [1, 0, 0]
+  expect misses(both.always_busy) == [0, 0, 0]
+}
+
+// Billing would end at 5, and the two checks clash with each other from 45 on.
+test "a pause may name a job that is late whatever the held one does" {
+  billing = Task { name: "billing", period: 100, cost: 5 }
+  poll = Task { name: "poll", period: 100, cost: 1, deadline: 8, offset: 2 }
+  check = Task { name: "check", period: 100, cost: 3, deadline: 3, offset: 45 }
+  both = compare([billing, poll, check, Task { ..check, deadline: 4, offset: 46 }], 100)
+  expect both.lookahead.events[0] is :paused(0, pause) and pause.protects.task == 3
+  expect misses(both.lookahead) == [0, 0, 0, 1]
+  expect misses(both.always_busy) == [0, 0, 0, 1]
+}
+
+// Billing is one tick too long to fit between two checks.
+test "pausing for a job that fits in no gap can nearly double the misses" {
+  billing = Task { name: "billing", period: 100, cost: 22 }
+  check = Task { name: "check", period: 20, cost: 2, deadline: 5, offset: 1 }
+  both = compare([billing, check], 1000)
+  expect misses(both.lookahead) == [10, 9]
+  expect misses(both.always_busy) == [0, 10]
+}
+
+// Had billing waited until 10, every job would have been on time.
+test "a job may start although it makes a task's second upcoming job late" {
+  billing = Task { name: "billing", period: 100, cost: 5 }
+  check = Task { name: "check", period: 5, cost: 2, offset: 2 }
+  meter = Task { name: "meter", period: 100, cost: 4, deadline: 8, offset: 3 }
+  expect misses(compare([billing, check, meter], 100).lookahead) == [0, 1, 0]
+  expect misses(compare([Task { ..billing, offset: 10 }, check, meter], 100).lookahead) == [0, 0, 0]
+}
+
+test "a job that ends early can lead to a miss that the simulation doesn't show" {
+  check = Task { name: "check", period: 5, cost: 2 }
+  billing = Task { name: "billing", period: 20, cost: 6, deadline: 18, offset: 1 }
+  meter = Task { name: "meter", period: 20, cost: 6, deadline: 14, offset: 2 }
+  expect misses(compare([check, billing, meter], 100).lookahead) == [0, 0, 0]
+
+  // Each check takes one tick, so billing starts before the meter is released.
+  var scheduler = Scheduler([check, billing, meter])
+  for (now, task) in [(0, 0), (1, 1), (7, 0)] {
+    expect scheduler.decide(now) is :run(job) and job.task == task
+    scheduler.finish()
+  }
+
+  expect scheduler.decide(8) is :pause(Pause { until: 10, .. })
+  expect scheduler.decide(10) is :run(job) and job.task == 0
+  scheduler.finish()
+  expect scheduler.decide(11) is :run(late) and late.task == 2 and 11 + late.cost > late.deadline
+}
