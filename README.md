@@ -85,14 +85,14 @@ Pausing doesn't guarantee that every deadline is met, so simulate your own tasks
 goes back. Their terms are in rules.stet.
 - Once a job has started, no other starts, and no call changes the scheduler, until `finish`.
 - Every pause names an upcoming job that is more urgent than the held one, and ends by its release.
-- A job starts only if each more urgent job in the lookahead is still on time after it, or isn't
-  released until it has ended. So it never holds up one of those jobs for so long that the job
-  would be late even if it went next.
-- A pause's `latest_safe_start` is exact. By that rule, the held job could start at any time up to
-  it, and at none after. The pause names the most urgent job that one more tick would harm.
+- A job starts only if that's *safe* for each more urgent job in the lookahead. Either the lookahead
+  shows that job still on time, or the processor is free again before it, or any job ahead of it, is
+  released. So none of them is held up for so long that it would be late even if it went next.
+- A pause's `latest_safe_start` is exact: a start is safe at any time up to it, and at none after.
+  The pause names the most urgent job for which one more tick would be unsafe.
 - There's a pause only if the held job would still be running when a more urgent one is released,
-  and the lookahead then shows the protected job late. There's a sleep only if no job is ready, and
-  it ends at the next release.
+  and the lookahead then shows the protected job late. It may show that job late with the pause too.
+- There's a sleep only if no job is ready, and it ends at the next release.
 - The job that starts is the most urgent one that has been released. Each task's jobs start in turn,
   and none is repeated or skipped.
 - `Scheduler(tasks)` and `decide` always end, and never panic. The first fails with `NoTasks` just
@@ -110,15 +110,17 @@ run_rules.stet.
 - `compare`, `play` and `report` always end, and never panic. `compare` and `play` fail just when
   there are no tasks.
 
-**Where the proofs stop.** They don't say that deadlines are met, or that pausing misses fewer of
-them. They suppose that jobs keep to their costs, that your loop does what `decide` says, that
-memory doesn't run out, and that Stet's own libraries keep their claims. They don't cover the
-callback that you give `play`, and a run that is proved to end may still take very long.
+**Where the proofs stop.** They don't say that deadlines are met, that a pause helps the job that it
+names, or that pausing misses fewer deadlines. They suppose that jobs keep to their costs, that your
+loop does what `decide` says, that memory doesn't run out, and that Stet's own libraries keep their
+claims. They don't cover the callback that you give `play`, and a run that is proved to end may
+still take very long.
 
 **Only tested:**
 - The report's text, line by line against the events and scores.
 - That `play` hands its callback the events that `compare` keeps.
-- That with one job for each task, no job is late after waiting for a less urgent one.
+- That with one job for each task, no job is late after waiting for a less urgent one. That includes
+  jobs that start and end between ticks, if their costs have the extra tick.
 - The demos.
 
 Decisions and runs are also compared with a plain scheduler's, on generated tasks. For decisions,

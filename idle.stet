@@ -50,10 +50,11 @@ pub data Job {
 pub data Pause {
   // The most urgent job that is ready.
   held: Job,
-  // The last time at which the held job could safely have started. It's in the past, and may be
-  // before that job's release, or before 0.
+  // The last time at which the lookahead would have let the held job start. It's in the past, and
+  // may be before that job's release, or before 0.
   latest_safe_start: Int,
-  // The upcoming job that the lookahead shows to be late if the held one starts now.
+  // The upcoming job that the lookahead shows to be late if the held one starts now. It may show
+  // it late after the pause too.
   protects: Job,
   // The next release of any job that is more urgent than the held one.
   until: Int,
@@ -152,8 +153,8 @@ pub fn Scheduler.decide(edit self, now: Time) -> Decision {
       and @order.all(job => job.deadline >= pause.held.deadline or pause.until <= job.release)
   }
 
-  // There's no pause for nothing. The held job would still be running when more urgent work is
-  // released, which is when the pause ends, and the protected job would be late.
+  // There's a pause only if the held job would still be running when more urgent work is released,
+  // which is when the pause ends, and the lookahead then shows the protected job late.
   claim if result is :pause(pause) {
     pause.until < now + pause.held.cost
       and @order.any(job => job.release == pause.until and job.deadline < pause.held.deadline)
