@@ -28,6 +28,21 @@ test "a run with nothing to show says so" {
   expect compare([check], 80).report().contains("for 0 of 80 ticks):\nno job ran late\n")
 }
 
+// The lines under the heading that starts with these words.
+fn section(report: Str, heading: Str) -> List<Text> {
+  text = report.split_text("\n\n").first_where(part => part.starts_with(heading))
+    else panic("no such heading")
+  text.lines()[1..].map(line => "{line}")
+}
+
+const long_billing = Task { name: "billing", period: 100, cost: 30 }
+const fast_check = Task { name: "check", period: 10, cost: 2, deadline: 5, offset: 1 }
+
+test "checks that billing kept from starting are shown" {
+  report = compare([long_billing, fast_check], 30).report()
+  expect section(report, "Always busy") == ["never started: check, 3 jobs, first due at 6"]
+}
+
 test "a job isn't shown as late unless the run reaches its deadline" {
   slow = Task { name: "slow", period: 10, cost: 12 }
   expect not compare([slow], 9).report().contains("was due")
