@@ -1,6 +1,7 @@
 import idle { Task, max_ticks }
 import random
 import ../simulation { Run, compare }
+import ./plain { nth_job }
 import ./samples { random_tasks }
 
 const billing = Task { name: "billing", period: 40, cost: 8 }
@@ -99,4 +100,45 @@ test "the report shows a job that ends after the clock's last tick" {
   hog = Task { name: "hog", period: max_ticks, cost: max_ticks, deadline: 1, offset: max_ticks - 1 }
   line = "{max_ticks - 1}..{2 * max_ticks - 1}  late  hog was due at {max_ticks}\n"
   expect compare([hog], max_ticks).report().count(line) == 2
+}
+
+// This reads the report as a user would, and holds each section against the table.
+test "each miss that the table counts is shown exactly once" (seed: u32, end: u8) {
+  var rng = random.new(seed)
+  tasks = random_tasks(edit rng)
+  both = compare(tasks, end)
+  report = both.report()
+  (heading, run, column) =
+    each(("With lookahead", both.lookahead, 3), ("Always busy", both.always_busy, 4))
+  lines = section(report, heading)
+  for index, task in tasks {
+    shown = lines.flat_map(line => deadlines_shown(line, task))
+    expect shown.size == number_in(section(report, "Missed deadlines")[index + 1], column)
+    expect shown == deadlines_missed(run, tasks, index, end)
+    if not shown.is_empty() { expect not lines.has("no job ran late") }
+  }
+}
+
+// The deadlines that a line says this task missed. A sample task's name is two words.
+fn deadlines_shown(line: Str, task: Task) -> List<Int> {
+  if line.contains("{task.name} was due at") { return [number_in(line, 7)] }
+  if not line.starts_with("never started: {task.name},") { return [] }
+  List.filled_by(number_in(line, 4), later => number_in(line, 9) + later * task.period)
+}
+
+fn number_in(line: Str, word: Int) -> Int {
+  line.words().get(word)?.to_int() else panic("no number there")
+}
+
+fn deadlines_missed(run: Run, tasks: [Task], index: Size, end: Size) -> List<Int> {
+  // No more than one of a task's jobs is due in each tick.
+  List
+    .filled_by(end, number => nth_job(tasks, index, number))
+    .filter(
+      job => job.deadline <= end
+        and not run.events.any(
+          event => event is :ran(start, ran) and ran == job and start + job.cost <= job.deadline
+        )
+    )
+    .map(job => Int(job.deadline))
 }
