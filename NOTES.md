@@ -27,6 +27,8 @@ tests/limits.tests has an example for each of the last three.
    protected job late.
 5. No job starts before its release, runs twice or is skipped.
 6. A simulated run shows every pause, and judges both schedulers on the same jobs.
+7. Every miss that the report's table counts shows in that run's section exactly once, as a late job
+   or among those that never started.
 
 ## Other rules
 - Of two ready jobs with the same deadline, the one released first runs first, and then the one whose
@@ -42,5 +44,7 @@ tests/limits.tests has an example for each of the last three.
   that has started never comes round again.
 - A pause that outlasts a simulated run is listed whole, but only its ticks before the end are counted.
 - A simulated run judges the jobs whose deadlines are at or before its end. One that hasn't started
-  by then has missed. The report counts it in the table, but lists only the late jobs that ran.
+  by then has missed.
+- The report's "never started" lines are in the order of the tasks, and aren't padded. "no job ran
+  late" appears only in a section with no other line.
 - A sleep or a pause may end after the clock's last tick, 2^60. `decide` can't be asked at that time.

@@ -39,6 +39,12 @@ A task is released at its `offset` (0 by default) and then once in each `period`
 counts from each release, and is one period by default. A comparison also holds both runs' events
 and scores as data. For a run too long to keep, `simulation.play` hands you each event in turn.
 
+Each miss in the table is also in its run's section. It's either a late job, or one that was due by
+the run's end and never started. Those come last, with one line for each task:
+```text
+never started: check, 3 jobs, first due at 6
+```
+
 ## Run them
 The scheduler reads no clock and calls no job. Make one with `Scheduler(tasks)`, and in your main
 loop call `scheduler.decide(now)`.

@@ -183,7 +183,8 @@ fn Simulation.score(self) -> Score {
   Score { tallies, pauses: @pauses, paused_ticks: @paused_ticks }
 }
 
-// Lists every pause and every late job that ran, and then both policies' misses side by side.
+// Lists each run's pauses, its late jobs and the jobs that it never started, and then both
+// policies' misses side by side.
 pub fn Comparison.report(self) -> Text {
   claim never panics
   claim terminates
@@ -201,9 +202,13 @@ pub fn Comparison.report(self) -> Text {
 
 fn Comparison.incidents(self, run: Run) -> Text {
   rows = run.events.filter_map(event => @incident(event))
-  if rows.is_empty() { return "no job ran late\n" }
-  unicode.format_table(rows, [:right])
+  lines = @backlogs(run).map(backlog => @backlog_line(backlog))
+  if rows.is_empty() and lines.is_empty() { return "no job ran late\n" }
+  unicode.format_table(rows, [:right]) + unpadded(lines)
 }
+
+// A table of one column adds no padding, and replaces a name's control characters as the others do.
+fn unpadded(lines: [Text]) -> Text { unicode.format_table(lines.map(line => [line]), [:left]) }
 
 // A job whose deadline is after the run's end isn't judged, so it's left out here as in the
 // tallies.
@@ -223,6 +228,34 @@ fn Comparison.incident(self, event: Event) -> List<Text>? {
       ["{start}..{finish}", "late", "{@name(job)} was due at {job.deadline}"]
     }
   }
+}
+
+// One task's jobs that were due by a run's end, and never started.
+data Backlog { task: Size, jobs: Int, first_due: Int }
+
+// A task's jobs start in turn, so those that never started are its last ones that were due.
+fn Comparison.backlogs(self, run: Run) -> List<Backlog> {
+  var started = List.filled(@tasks.size, 0)
+  for event in run.events {
+    if event is :ran(_, job) { started[job.task] += 1 }
+  }
+
+  var backlogs = List<Backlog>()
+  for index, task in @tasks {
+    jobs = run.score.tallies[index].due - started[index]
+    if jobs > 0 {
+      first_due = task.first_deadline() + started[index] * task.period
+      backlogs.push(Backlog { task: index, jobs, first_due })
+    }
+  }
+
+  backlogs
+}
+
+fn Comparison.backlog_line(self, backlog: Backlog) -> Text {
+  // `with_noun` would put commas in the count.
+  jobs = if backlog.jobs == 1 { "1 job" } else { "{backlog.jobs} jobs" }
+  "never started: {@tasks[backlog.task].name}, {jobs}, first due at {backlog.first_due}"
 }
 
 fn Comparison.misses(self) -> Text {

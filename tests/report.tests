@@ -1,4 +1,4 @@
-import idle { Task, max_ticks }
+import idle { Job, Task, max_ticks }
 import random
 import ../simulation { Run, compare }
 import ./plain { nth_job }
@@ -42,6 +42,70 @@ const fast_check = Task { name: "check", period: 10, cost: 2, deadline: 5, offse
 test "checks that billing kept from starting are shown" {
   report = compare([long_billing, fast_check], 30).report()
   expect section(report, "Always busy") == ["never started: check, 3 jobs, first due at 6"]
+  expect section(report, "With lookahead") == [
+    "  0..1  pause  billing waits to protect check (released 1, due 6)",
+    " 3..11  pause  billing waits to protect check (released 11, due 16)",
+    "13..21  pause  billing waits to protect check (released 21, due 26)",
+    "23..31  pause  billing waits to protect check (released 31, due 36)",
+  ]
+}
+
+test "a job isn't shown as never started unless the run reaches its deadline" {
+  expect section(compare([long_billing, fast_check], 6).report(), "Always busy")
+    == ["never started: check, 1 job, first due at 6"]
+  expect section(compare([long_billing, fast_check], 5).report(), "Always busy")
+    == ["no job ran late"]
+}
+
+test "jobs that never started come after the late ones, and don't change their padding" {
+  tasks = [Task { ..long_billing, cost: 22 }, Task { ..fast_check, period: 20 }]
+  expect compare(tasks, 106).report() == """
+    With lookahead (5 pauses, for 73 of 106 ticks):
+        0..1  pause  billing waits to protect check (released 1, due 6)
+       3..21  pause  billing waits to protect check (released 21, due 26)
+      23..41  pause  billing waits to protect check (released 41, due 46)
+      43..61  pause  billing waits to protect check (released 61, due 66)
+      63..81  pause  billing waits to protect check (released 81, due 86)
+     83..105  late   billing was due at 100
+    105..107  late   check was due at 106
+
+    Always busy:
+    22..24  late  check was due at 6
+    never started: check, 1 job, first due at 106
+
+    Missed deadlines:
+    task     jobs due  lookahead  always busy
+    billing         1          1            0
+    check           6          1            2
+
+    """
+}
+
+test "a task can keep its own job from starting" {
+  report = compare([Task { name: "slow", period: 10, cost: 12 }], 60).report()
+  expect section(report, each("With lookahead", "Always busy")) == [
+    " 0..12  late  slow was due at 10",
+    "12..24  late  slow was due at 20",
+    "24..36  late  slow was due at 30",
+    "36..48  late  slow was due at 40",
+    "48..60  late  slow was due at 50",
+    "never started: slow, 1 job, first due at 60",
+  ]
+}
+
+test "any number of jobs that never started are counted at once" {
+  hog = Task { name: "hog", period: max_ticks, cost: max_ticks, deadline: 1 }
+  fast = Task { name: "fast", period: 1, cost: 1, offset: 1 }
+  report = compare([hog, fast], max_ticks).report()
+  expect section(report, each("With lookahead", "Always busy")) == [
+    "0..1152921504606846976  late  hog was due at 1",
+    "never started: fast, 1152921504606846975 jobs, first due at 2",
+  ]
+}
+
+test "a task's name can't add a line to the report" {
+  report = compare([long_billing, Task { ..fast_check, name: "a\nb" }], 6).report()
+  expect section(report, "Always busy") == ["never started: a\u{FFFD}b, 1 job, first due at 6"]
 }
 
 test "a job isn't shown as late unless the run reaches its deadline" {
@@ -79,7 +143,7 @@ test "the report says what the comparison holds, and nothing else" (seed: u32, e
   expect both.report().lines().map(line => line.words().list().join(" ")) == lines
 }
 
-fn incident_lines(run: Run, tasks: [Task], end: Int) -> List<Text> {
+fn incident_lines(run: Run, tasks: [Task], end: Size) -> List<Text> {
   var lines = List<Text>()
   for event in run.events {
     if event is :paused(start, pause) {
@@ -93,7 +157,23 @@ fn incident_lines(run: Run, tasks: [Task], end: Int) -> List<Text> {
     }
   }
 
+  for index, task in tasks {
+    unstarted = jobs_due(tasks, index, end)
+      .filter(job => not run.events.any(event => event is :ran(_, ran) and ran == job))
+    if unstarted.first() is some(first) {
+      jobs = if unstarted.size == 1 { "job" } else { "jobs" }
+      lines.push(
+        "never started: {task.name}, {unstarted.size} {jobs}, first due at {first.deadline}"
+      )
+    }
+  }
+
   if lines.is_empty() { ["no job ran late"] } else { lines }
+}
+
+// No more than one of a task's jobs is due in each tick.
+fn jobs_due(tasks: [Task], index: Size, end: Size) -> List<Job> {
+  List.filled_by(end, number => nth_job(tasks, index, number)).filter(job => job.deadline <= end)
 }
 
 test "the report shows a job that ends after the clock's last tick" {
@@ -131,14 +211,11 @@ fn number_in(line: Str, word: Int) -> Int {
 }
 
 fn deadlines_missed(run: Run, tasks: [Task], index: Size, end: Size) -> List<Int> {
-  // No more than one of a task's jobs is due in each tick.
-  List
-    .filled_by(end, number => nth_job(tasks, index, number))
-    .filter(
-      job => job.deadline <= end
-        and not run.events.any(
-          event => event is :ran(start, ran) and ran == job and start + job.cost <= job.deadline
-        )
-    )
-    .map(job => Int(job.deadline))
+  jobs_due(tasks, index, end).filter(job => not is_on_time(job, run)).map(job => Int(job.deadline))
+}
+
+fn is_on_time(job: Job, run: Run) -> Bool {
+  run.events.any(
+    event => event is :ran(start, ran) and ran == job and start + job.cost <= job.deadline
+  )
 }
