@@ -1,24 +1,5 @@
 # Notes
 
-## Open questions
-- **Does "more urgent" mean an earlier deadline, or a fixed rank?** SPEC.md doesn't say. Here it's
-  the earlier deadline. So a long job that fits in no gap isn't held back forever: once its own
-  deadline is the nearest it runs, even if a safety check with a later deadline is then late. With
-  fixed ranks, the check would be on time and the long job would never run.
-- **Should a job that fits in no gap be held at all?** It is, by rule 3, and then both it and
-  the check can be late. Billing of 22 ticks in every 100, beside a check of 2 that is due within 5
-  in every 20, misses 19 deadlines where the always-busy scheduler misses 10. `Scheduler(tasks)`
-  could refuse a pair of tasks that can never both be on time, but then it couldn't be simulated.
-- **When one pass can't tell whether a job is at risk, should the scheduler pause?** It does, which
-  favors the more urgent job. So a pause may name a job that was never at risk, or one that is late
-  anyway, and may make the held job late where the always-busy scheduler misses nothing. Adding up
-  costs alone would avoid that last harm, but would let a long job take a gap that an urgent one needs.
-- **Is each task's next release far enough to look?** That's what SPEC.md asks for. But a job can
-  start and make a fast task's second upcoming job late, where a pause would have saved it. Looking
-  further would take more than one pass over the tasks.
-
-tests/limits.tests has an example for each of the last three.
-
 ## Rules that must always hold
 1. A started job is never interrupted by another job.
 2. Every deliberate pause names the upcoming job it protects, and ends by that job's release.
@@ -29,8 +10,21 @@ tests/limits.tests has an example for each of the last three.
 6. A simulated run shows every pause, and judges both schedulers on the same jobs.
 7. Every miss that the report's table counts shows in that run's section exactly once, as a late job
    or among those that never started.
+8. A warning is never a false alarm: whenever a task that is too long runs between two jobs in a row
+   of the task named with it, the second is late, under either scheduler.
 
 ## Other rules
+- "More urgent" means the earlier deadline. There are no fixed ranks.
+- A job that fits in no gap is held like any other, and its tasks aren't refused. Once its own
+  deadline is the nearest it runs, so both it and a safety check can be late.
+- When one pass can't tell whether a job is at risk, the scheduler pauses. So a pause may name a job
+  that was never at risk, or one that is late anyway.
+- The lookahead goes only as far as each task's next release. So a job can start and make a fast
+  task's second upcoming job late.
+- The room that a task leaves is its period plus its deadline, less twice its cost, or 0 if that's
+  negative. Offsets play no part. A task is too long if its cost is more than another task's room.
+- Each task that is too long is named once, in the order of the tasks, with the other task that leaves
+  the least room. In a tie, that's the one listed first. The report ends with them, however short the run.
 - Of two ready jobs with the same deadline, the one released first runs first, and then the one whose
   task is listed first. There's no pause for a job with the same deadline as the ready one.
 - A job that finishes exactly at its deadline is on time.

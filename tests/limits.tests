@@ -1,5 +1,5 @@
-// The misses that README.md warns of, and the cases in NOTES.md's open questions. These say what
-// happens today. If the owner decides otherwise, change them along with those files.
+// The misses that README.md warns of. They follow from rules that the owner has chosen, which
+// NOTES.md lists.
 import idle { Pause, Scheduler, Task }
 import ../simulation { Run, compare }
 
