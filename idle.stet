@@ -92,7 +92,7 @@ pub type Scheduler {
     if old @running is not none { identical(self, old self) }
   }
 
-// This is the only call that allocates.
+// This is the scheduler's only call that allocates.
 pub fn Scheduler.new(tasks: [Task]) -> Scheduler fails NoTasks {
   claim never panics
   claim terminates
@@ -287,3 +287,44 @@ fn goes_before(a: Job, b: Job) -> Bool {
 fn first_job(task: Task, index: Size) -> Job {
   Job { task: index, release: task.offset, deadline: task.first_deadline(), cost: task.cost }
 }
+
+// A task that costs more than the room that another leaves. If it runs between two jobs in a row of
+// that other task, the second is late. Both tasks are positions in the list that was given.
+pub data TooLong {
+  task: Size,
+  // Of the other tasks, the one that leaves the least room, or the first such in a tie.
+  other: Size,
+  room: Int,
+}
+
+// Lists the tasks that fit in no gap, in order. An empty answer doesn't promise that deadlines are
+// met.
+pub fn too_long(tasks: [Task]) -> List<TooLong> {
+  // A task isn't held to its own room, so the tightest one is held to the runner-up's.
+  tightest = least_room(tasks, except: none) else return []
+  runner_up = least_room(tasks, except: tightest) else return []
+
+  var found = List<TooLong>()
+  for index, task in tasks {
+    other = if index == tightest { runner_up } else { tightest }
+    room = tasks[other].room()
+    if task.cost > room { found.push(TooLong { task: index, other, room }) }
+  }
+
+  found
+}
+
+// The position of the first task that leaves the least room.
+fn least_room(tasks: [Task], except: Size?) -> Size? {
+  var least: Size? = none
+  for index, task in tasks {
+    if index == except { continue }
+    if least is some(at) and tasks[at].room() <= task.room() { continue }
+    least = index
+  }
+
+  least
+}
+
+// The time between a job that starts at its release, and a next one that ends at its deadline.
+fn Task.room(self) -> Int { max(@period + (@deadline else @period) - 2 * @cost, 0) }
