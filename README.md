@@ -45,6 +45,23 @@ the run's end and never started. Those come last, with one line for each task:
 never started: check, 3 jobs, first due at 6
 ```
 
+## Find the tasks that fit in no gap
+The *room* that a task leaves is the longest job that can run between two of its jobs in a row, with
+the second still on time. That's its period plus its deadline, less twice its cost, or 0 if that's
+negative. A task is *too long* if its cost is more than the room that some other task leaves. Such
+tasks aren't refused, but the report ends with a warning:
+```text
+Too long for any gap:
+billing costs 22, but at most 21 fits between two jobs of check
+```
+Then **split the job** into tasks that each cost no more than the room, with a gap for each, or
+**loosen the other task**, by giving it a longer period or deadline.
+
+A controller can ask at start-up, with no simulated run, by calling `idle.too_long(tasks)`. The answer
+has each such `task` once, in order, with the `other` task that leaves the least room, and that `room`.
+Both tasks are positions in your list. **An empty answer doesn't promise that deadlines are met.** It
+looks only at two tasks at a time, and ignores offsets, so simulate your tasks too.
+
 ## Run them
 The scheduler reads no clock and calls no job. Make one with `Scheduler(tasks)`, and in your main
 loop call `scheduler.decide(now)`.
@@ -81,7 +98,8 @@ Pausing doesn't guarantee that every deadline is met, so simulate your own tasks
 - It plays jobs in order of urgency, so it may show one late that would really run earlier, in a gap.
   The pause is then needless. Rarely, it causes a miss where the always-busy scheduler has none.
 - A job that fits in no gap waits until its own deadline is the nearest, and then runs. For such
-  tasks the pauses can cause more misses than they prevent.
+  tasks the pauses can cause more misses than they prevent. `too_long` names those that are too long
+  for another task's room.
 - A late job still runs. After a stall, a task runs once for each release that it missed.
 - A simulated job takes its whole cost. A real one that ends early changes what starts next, which
   can, rarely, lead to a miss that the simulation didn't show.

@@ -4,7 +4,7 @@
 pub module
 
 import unicode
-import ./idle { Job, NoTasks, Pause, Scheduler, Task, Time, max_ticks }
+import ./idle { Job, NoTasks, Pause, Scheduler, Task, Time, TooLong, max_ticks, too_long }
 import ./run_rules
 
 // The always-busy scheduler is the same one without its pauses.
@@ -184,19 +184,21 @@ fn Simulation.score(self) -> Score {
 }
 
 // Lists each run's pauses, its late jobs and the jobs that it never started, and then both
-// policies' misses side by side.
+// policies' misses side by side. It ends with a warning for each task that is too long for any gap.
 pub fn Comparison.report(self) -> Text {
   claim never panics
   claim terminates
 
   score = @lookahead.score
   pauses = "{score.pauses.with_noun("pause", "pauses")}, for {score.paused_ticks} of {@end} ticks"
-  sections = [
+  var sections: List<Text> = [
     "With lookahead ({pauses}):\n{@incidents(@lookahead)}",
     "Always busy:\n{@incidents(@always_busy)}",
     "Missed deadlines:\n{@misses()}",
   ]
 
+  warnings = too_long(@tasks).map(found => @warning(found))
+  if not warnings.is_empty() { sections.push("Too long for any gap:\n{unpadded(warnings)}") }
   sections.join("\n")
 }
 
@@ -267,6 +269,12 @@ fn Comparison.misses(self) -> Text {
   }
 
   unicode.format_table(rows, [:left, :right, :right, :right])
+}
+
+fn Comparison.warning(self, found: TooLong) -> Text {
+  task = @tasks[found.task]
+  "{task.name} costs {task.cost}, but at most {found.room} fits between two jobs of "
+    + @tasks[found.other].name
 }
 
 fn Comparison.name(self, job: Job) -> Str { @tasks[job.task].name }

@@ -1,4 +1,4 @@
-import idle { Job, Task, max_ticks }
+import idle { Job, Task, max_ticks, too_long }
 import random
 import ../simulation { Run, compare }
 import ./plain { nth_job }
@@ -78,11 +78,55 @@ test "jobs that never started come after the late ones, and don't change their p
     billing         1          1            0
     check           6          1            2
 
+    Too long for any gap:
+    billing costs 22, but at most 21 fits between two jobs of check
+
     """
+}
+
+test "a task that just fits gets no warning" {
+  tasks = [Task { ..long_billing, cost: 21 }, Task { ..fast_check, period: 20 }]
+  expect compare(tasks, 200).report() == """
+    With lookahead (2 pauses, for 2 of 200 ticks):
+        0..1  pause  billing waits to protect check (released 1, due 6)
+    100..101  pause  billing waits to protect check (released 101, due 106)
+
+    Always busy:
+      21..23  late  check was due at 6
+    121..123  late  check was due at 106
+
+    Missed deadlines:
+    task     jobs due  lookahead  always busy
+    billing         2          0            0
+    check          10          0            2
+
+    """
+}
+
+test "the report ends with the warning, however short the run" {
+  report = compare([long_billing, fast_check], each(0, 5, 6, 30)).report()
+  warning = "billing costs 30, but at most 11 fits between two jobs of check"
+  expect report.ends_with("\n\nToo long for any gap:\n{warning}\n")
+}
+
+test "the warnings are in the order of the tasks, and aren't padded" {
+  tasks = [
+    long_billing,
+    Task { name: "current", period: 25, cost: 3 },
+    Task { name: "check", period: 20, cost: 2, deadline: 6 },
+    Task { name: "watch", period: 22, cost: 1, deadline: 2 },
+    Task { name: "log", period: 200, cost: 50 },
+  ]
+
+  expect section(compare(tasks, 200).report(), "Too long") == [
+    "billing costs 30, but at most 22 fits between two jobs of check",
+    "log costs 50, but at most 22 fits between two jobs of check",
+  ]
 }
 
 test "a task can keep its own job from starting" {
   report = compare([Task { name: "slow", period: 10, cost: 12 }], 60).report()
+  expect not report.contains("Too long")
   expect section(report, each("With lookahead", "Always busy")) == [
     " 0..12  late  slow was due at 10",
     "12..24  late  slow was due at 20",
@@ -101,11 +145,18 @@ test "any number of jobs that never started are counted at once" {
     "0..1152921504606846976  late  hog was due at 1",
     "never started: fast, 1152921504606846975 jobs, first due at 2",
   ]
+
+  expect section(report, "Too long") == [
+    "hog costs 1152921504606846976, but at most 0 fits between two jobs of fast",
+    "fast costs 1, but at most 0 fits between two jobs of hog",
+  ]
 }
 
 test "a task's name can't add a line to the report" {
   report = compare([long_billing, Task { ..fast_check, name: "a\nb" }], 6).report()
   expect section(report, "Always busy") == ["never started: a\u{FFFD}b, 1 job, first due at 6"]
+  expect section(report, "Too long")
+    == ["billing costs 30, but at most 11 fits between two jobs of a\u{FFFD}b"]
 }
 
 test "a job isn't shown as late unless the run reaches its deadline" {
@@ -137,6 +188,13 @@ test "the report says what the comparison holds, and nothing else" (seed: u32, e
   for index, tally in score.tallies {
     busy = both.always_busy.score.tallies[index]
     lines.push("{tasks[index].name} {tally.due} {tally.missed} {busy.missed}")
+  }
+
+  for at, found in too_long(tasks) {
+    if at == 0 { lines.append(["", "Too long for any gap:"]) }
+    long = tasks[found.task]
+    room = "at most {found.room} fits between two jobs of {tasks[found.other].name}"
+    lines.push("{long.name} costs {long.cost}, but {room}")
   }
 
   // The first test checks the padding.
