@@ -300,12 +300,25 @@ pub data TooLong {
 // Lists the tasks that fit in no gap, in order. An empty answer doesn't promise that deadlines are
 // met.
 pub fn too_long(tasks: [Task]) -> List<TooLong> {
+  claim never panics
+  claim terminates
+  claim every index in 0..tasks.size {
+    result.any(found => found.task == index) == rules.is_too_long(index, tasks)
+  }
+
+  claim every k in 1..result.size { result[k - 1].task < result[k].task }
+  claim every found in result { rules.is_right_warning(found, tasks) }
+
   // A task isn't held to its own room, so the tightest one is held to the runner-up's.
   tightest = least_room(tasks, except: none) else return []
   runner_up = least_room(tasks, except: tightest) else return []
 
   var found = List<TooLong>()
   for index, task in tasks {
+    invariant every warning in found {
+      warning.task < index and rules.is_right_warning(warning, tasks)
+    }
+
     other = if index == tightest { runner_up } else { tightest }
     room = tasks[other].room()
     if task.cost > room { found.push(TooLong { task: index, other, room }) }
@@ -316,8 +329,12 @@ pub fn too_long(tasks: [Task]) -> List<TooLong> {
 
 // The position of the first task that leaves the least room.
 fn least_room(tasks: [Task], except: Size?) -> Size? {
+  claim rules.is_least_room(result, tasks, except)
+
   var least: Size? = none
   for index, task in tasks {
+    invariant rules.is_least_room(least, tasks[..index], except)
+
     if index == except { continue }
     if least is some(at) and tasks[at].room() <= task.room() { continue }
     least = index

@@ -130,6 +130,15 @@ pub spec fn jobs_on_time(events: [Event], task: Int, end: Int) -> Int {
   )
 }
 
+pub spec fn jobs_late(events: [Event], task: Int, end: Int) -> Int {
+  events.count(
+    event => event is :ran(start, job)
+      and job.task == task
+      and job.deadline < start + job.cost
+      and job.deadline <= end
+  )
+}
+
 pub spec fn is_score_of(score: Score, events: [Event], tasks: [Task], end: Int) -> Bool {
   score.pauses == pauses_in(events)
     and score.paused_ticks == ticks_paused(events, end)
@@ -143,3 +152,24 @@ pub spec fn is_score_of(score: Score, events: [Event], tasks: [Task], end: Int) 
 
 // A run's events, however many there are.
 pub spec data History { events: List<Event> }
+
+// The rest is only for the proof.
+
+// A task's jobs start in turn, so the first `due` that start are the ones that are judged.
+pub proof fn started_are_judged(
+  events: [Event],
+  tasks: [Task],
+  policy: Policy,
+  end: Int,
+  index: Int,
+  due: Int,
+) {
+  require is_timeline(events, tasks, policy, end)
+  require 0 <= index < tasks.size, is_number_due(due, tasks[index], end)
+  claim jobs_on_time(events, index, end) + jobs_late(events, index, end)
+    == min(jobs_started(events, index), due)
+
+  if events.size > 0 {
+    started_are_judged(events[..events.size - 1], tasks, policy, end, index, due)
+  }
+}

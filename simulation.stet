@@ -203,6 +203,8 @@ pub fn Comparison.report(self) -> Text {
 }
 
 fn Comparison.incidents(self, run: Run) -> Text {
+  proved require run == @lookahead or run == @always_busy
+
   rows = run.events.filter_map(event => @incident(event))
   lines = @backlogs(run).map(backlog => @backlog_line(backlog))
   if rows.is_empty() and lines.is_empty() { return "no job ran late\n" }
@@ -237,13 +239,56 @@ data Backlog { task: Size, jobs: Int, first_due: Int }
 
 // A task's jobs start in turn, so those that never started are its last ones that were due.
 fn Comparison.backlogs(self, run: Run) -> List<Backlog> {
+  proved require run == @lookahead or run == @always_busy
+
+  // Each miss in the table is either a late job or in a backlog, and none is both.
+  claim every index, tally in run.score.tallies {
+    tally.missed
+      == run_rules.jobs_late(run.events, index, @end)
+        + result.sum(backlog => if backlog.task == index { backlog.jobs } else { 0 })
+  }
+
+  // No task is listed twice or for nothing, and its backlog begins with its next job.
+  claim every k in 1..result.size { result[k - 1].task < result[k].task }
+  claim every backlog in result {
+    backlog.task < @tasks.size
+      and backlog.jobs > 0
+      and backlog.first_due == run_rules.nth_deadline(
+        @tasks[backlog.task],
+        run_rules.jobs_started(run.events, backlog.task),
+      )
+  }
+
   var started = List.filled(@tasks.size, 0)
-  for event in run.events {
+  for at, event in run.events {
+    invariant every index, count in started {
+      count == run_rules.jobs_started(run.events[..at], index)
+    }
+
     if event is :ran(_, job) { started[job.task] += 1 }
   }
 
   var backlogs = List<Backlog>()
   for index, task in @tasks {
+    invariant every backlog in backlogs { backlog.task < index }
+    invariant every other in 0..@tasks.size {
+      backlogs.sum(backlog => if backlog.task == other { backlog.jobs } else { 0 })
+        == if other < index {
+          run.score.tallies[other].missed - run_rules.jobs_late(run.events, other, @end)
+        } else {
+          0
+        }
+    }
+
+    spec policy: Policy = if run == @lookahead { :lookahead } else { :always_busy }
+    proof run_rules.started_are_judged(
+      run.events,
+      @tasks,
+      policy,
+      @end,
+      index,
+      run.score.tallies[index].due,
+    )
     jobs = run.score.tallies[index].due - started[index]
     if jobs > 0 {
       first_due = task.first_deadline() + started[index] * task.period
