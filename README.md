@@ -131,8 +131,17 @@ run_rules.stet.
 - Both runs are judged on the same jobs, which are those due by the end. A task's misses are exactly
   those of its jobs that no event shows finishing on time. The number of pauses and the ticks spent
   in them match the events. `play` returns the score of such a run too.
+- The report works out each task's jobs that never started, and when the first was due. Those and
+  the task's late jobs add up to exactly its misses.
 - `compare`, `play` and `report` always end, and never panic. `compare` and `play` fail just when
   there are no tasks.
+
+**The warnings.** These hold for every list of tasks.
+- `too_long` lists just the tasks that are too long, once each and in order. Each comes with the first
+  of the other tasks that leave the least room, and that room. It always ends, and never panics.
+- A warning is never a false alarm. In any simulated run, under either scheduler, if the task runs
+  between two jobs in a row of the task named with it, the second is late. A real job that takes less
+  than its cost may still fit.
 
 **Where the proofs stop.** They don't say that deadlines are met, that a pause helps the job that it
 names, or that pausing misses fewer deadlines. They suppose that jobs keep to their costs, that your
@@ -141,7 +150,9 @@ claims. They don't cover the callback that you give `play`, and a run that is pr
 still take very long.
 
 **Only tested:**
-- The report's text, line by line against the events and scores.
+- The report's text, line by line against the events, the scores and `too_long`. That includes that
+  each miss in the table is shown exactly once in its section.
+- That `too_long` answers for 100,000 tasks within a second.
 - That `play` hands its callback the events that `compare` keeps.
 - That with one job for each task, no job is late after waiting for a less urgent one. That includes
   jobs that start and end between ticks, if their costs have the extra tick.

@@ -153,6 +153,31 @@ pub spec fn is_score_of(score: Score, events: [Event], tasks: [Task], end: Int) 
 // A run's events, however many there are.
 pub spec data History { events: List<Event> }
 
+// The events at `first` and `second` are two jobs in a row of `task`, and the one at `between` is a
+// job of `long`.
+pub spec fn runs_between(
+  events: [Event],
+  long: Int,
+  task: Int,
+  first: Int,
+  between: Int,
+  second: Int,
+) -> Bool {
+  0 <= first < between < second < events.size
+    and is_job_of(events[first], task)
+    and is_job_of(events[between], long)
+    and is_job_of(events[second], task)
+    and jobs_started(events[first + 1..second], task) == 0
+}
+
+pub spec fn is_job_of(event: Event, task: Int) -> Bool {
+  event is :ran(_, job) and job.task == task
+}
+
+pub spec fn is_late(event: Event) -> Bool {
+  event is :ran(start, job) and start + job.cost > job.deadline
+}
+
 // The rest is only for the proof.
 
 // A task's jobs start in turn, so the first `due` that start are the ones that are judged.
@@ -171,5 +196,36 @@ pub proof fn started_are_judged(
 
   if events.size > 0 {
     started_are_judged(events[..events.size - 1], tasks, policy, end, index, due)
+  }
+}
+
+// A job is its task's next, and starts no sooner than its release.
+pub proof fn starts_in_turn(events: [Event], tasks: [Task], policy: Policy, end: Int, at: Int) {
+  require is_timeline(events, tasks, policy, end), 0 <= at < events.size
+  claim if events[at] is :ran(start, job) {
+    job.release <= start and is_next_job(job, tasks, events[..at])
+  }
+
+  if at < events.size - 1 {
+    starts_in_turn(events[..events.size - 1], tasks, policy, end, at)
+  }
+}
+
+pub proof fn ends_before(
+  events: [Event],
+  tasks: [Task],
+  policy: Policy,
+  end: Int,
+  earlier: Int,
+  later: Int,
+) {
+  require is_timeline(events, tasks, policy, end), 0 <= earlier < later < events.size
+  claim end_of(events[..earlier + 1]) <= start_of(events[later])
+
+  rest = events[..events.size - 1]
+  if later < rest.size {
+    ends_before(rest, tasks, policy, end, earlier, later)
+  } else if earlier < later - 1 {
+    ends_before(rest, tasks, policy, end, earlier, later - 1)
   }
 }
