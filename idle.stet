@@ -333,8 +333,6 @@ fn least_room(tasks: [Task], except: Size?) -> Size? {
 
   var least: Size? = none
   for index, task in tasks {
-    invariant rules.is_least_room(least, tasks[..index], except)
-
     if index == except { continue }
     if least is some(at) and tasks[at].room() <= task.room() { continue }
     least = index

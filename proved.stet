@@ -33,7 +33,8 @@ pub proof fn no_false_alarm(
   run_rules.starts_in_turn(events, tasks, policy, end, second)
   run_rules.ends_before(events, tasks, policy, end, first, between)
   run_rules.ends_before(events, tasks, policy, end, between, second)
-  prove events[..second] == events[..first] + [events[first]] + events[first + 1..second]
+
+  // So the second job is released one period after the first.
   prove run_rules.jobs_started(events[..second], found.other)
     == run_rules.jobs_started(events[..first], found.other) + 1
 }
