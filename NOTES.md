@@ -21,10 +21,9 @@
   that was never at risk, or one that is late anyway.
 - The lookahead goes only as far as each task's next release. So a job can start and make a fast
   task's second upcoming job late.
-- The room that a task leaves is its period plus its deadline, less twice its cost, or 0 if that's
-  negative. Offsets play no part. A task is too long if its cost is more than another task's room.
-- Each task that is too long is named once, in the order of the tasks, with the other task that leaves
-  the least room. In a tie, that's the one listed first. The report ends with them, however short the run.
+- A task's room follows README.md's formula even if its cost exceeds its deadline, though none of its
+  jobs can then be on time. That alone gets no warning.
+- The report's warnings are in the order of the tasks, aren't padded, and appear however short the run.
 - Of two ready jobs with the same deadline, the one released first runs first, and then the one whose
   task is listed first. There's no pause for a job with the same deadline as the ready one.
 - A job that finishes exactly at its deadline is on time.
@@ -41,4 +40,5 @@
   by then has missed.
 - The report's "never started" lines are in the order of the tasks, and aren't padded. "no job ran
   late" appears only in a section with no other line.
+- The report shows a control character in a task's name as U+FFFD, so a name can't add a line.
 - A sleep or a pause may end after the clock's last tick, 2^60. `decide` can't be asked at that time.
