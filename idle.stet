@@ -7,14 +7,14 @@
 
 pub module
 
+import ./lookahead { Lookahead }
 import ./rules
 
 // With this limit, a deadline plus a cost fits in an Int. It's 36 years of nanoseconds.
 pub const max_ticks = 1 << 60
 
 // The clock's last reading, plus a period, plus a task's deadline.
-const last_deadline = 3 * max_ticks
-const past_every_deadline = last_deadline + 1
+internal const last_deadline = 3 * max_ticks
 
 // A reading of the clock, which starts at 0.
 pub type Time = Int where 0 <= it <= max_ticks
@@ -168,53 +168,32 @@ pub fn Scheduler.decide(edit self, now: Time) -> Decision {
 
   if @running is some(job) { return :busy(job) }
 
-  // Every job ahead of the first ready one is upcoming and more urgent. These describe the ones
-  // passed so far: their total cost, their first release, when they'd end if they ran in order,
-  // the time by which they need the processor, and which of them sets that time.
-  var work = 0, next_release = Int.max_value(), end: Int = now
-  var needed_by = Int.max_value(), tightest = 0
+  // Every job ahead of the first ready one is upcoming and more urgent.
+  var lookahead = Lookahead(now)
   for at in 0..@order.size {
-    invariant next_release == rules.first_release(@order[..at])
-    invariant work == min(rules.total_cost(@order[..at]), past_every_deadline)
-    invariant end == min(rules.finish_time(@order[..at], now), past_every_deadline)
-    invariant rules.total_cost(@order[..at]) <= rules.finish_time(@order[..at], now)
-    invariant rules.is_soonest_need(@order, at, now, needed_by, tightest)
+    invariant lookahead.now == now and lookahead.jobs == @order[..at]
+    invariant at == 0 or @order.get(lookahead.tightest) == rules.tightest(lookahead.jobs, now)
 
     job = @order[at]
-    if job.release <= now {
-      prove rules.is_lookahead(@order, at, now, needed_by, tightest)
-      prove every start: Int {
-        rules.is_safe_start(@order, job, start) == (at == 0 or start + job.cost <= needed_by)
-      } by {
-        rules.safe_until(@order, at, now, needed_by, tightest, start)
-      }
-
-      proof if at > 0 {
-        rules.tightest_is_harmed(@order, at, now, needed_by, tightest)
-      }
-
-      latest_safe_start = needed_by - job.cost
-      if now <= latest_safe_start { return :run(@start(at)) }
-      protects = @order[tightest]
-      return :pause(Pause { held: job, latest_safe_start, protects, until: next_release })
-    }
-
-    // Work that runs past every deadline gives the same answer, however much more there is.
-    work = min(work + job.cost, past_every_deadline)
-    end = min(max(end, job.release) + job.cost, past_every_deadline)
-    next_release = min(next_release, job.release)
-
-    // If this job is on time in order, it stays so as long as the work up to and including it
-    // starts by `job.deadline - work`. If it isn't, it may still fit in a gap ahead of a more
-    // urgent job, so none of that work may be delayed at all.
-    start_by = if end <= job.deadline { job.deadline - work } else { next_release }
-
-    // This ties the running totals to the time that the lemmas in rules.stet are about.
-    prove start_by == rules.needed_by(@order[..at + 1], now)
-    if start_by < needed_by { (needed_by, tightest) = (start_by, at) }
+    if job.release <= now { return @start_or_hold(at, lookahead, now) }
+    lookahead.add(job, at)
   }
 
-  :sleep(next_release)
+  :sleep(lookahead.next_release)
+}
+
+// Starts the job at `at`, unless it would still be running when the lookahead needs the processor.
+inline fn Scheduler.start_or_hold(
+  edit self,
+  at: Size,
+  lookahead: Lookahead,
+  now: Time,
+) -> Decision {
+  held = @order[at]
+  latest_safe_start = lookahead.needed_by - held.cost
+  if now <= latest_safe_start { return :run(@start(at)) }
+  protects = @order[lookahead.tightest]
+  :pause(Pause { held, latest_safe_start, protects, until: lookahead.next_release })
 }
 
 // Starts the most urgent job that is ready, whatever is about to be released.

@@ -150,46 +150,15 @@ pub proof fn needed_by_is_exact(jobs: [Job], now: Int, free_at: Int) {
   starting_later(jobs, now, free_at)
 }
 
-// `time` is the soonest that any of the first `count` jobs needs the processor, and the one at
-// `tightest` is the first that needs it then.
-pub spec fn is_soonest_need(order: [Job], count: Int, now: Int, time: Int, tightest: Int) -> Bool {
-  if count == 0 { return time == Int.max_value() }
-  0 <= tightest < count <= order.size
-    and time == needed_by(order[..tightest + 1], now)
-    and every k in 0..count { time <= needed_by(order[..k + 1], now) }
-    and every k in 0..tightest { time < needed_by(order[..k + 1], now) }
+// The soonest that any of these upcoming jobs needs the processor.
+pub spec fn soonest_need(jobs: [Job], now: Int) -> Int {
+  if jobs.is_empty() { return Int.max_value() }
+  min(soonest_need(jobs[..jobs.size - 1], now), needed_by(jobs, now))
 }
 
-// The job at `at` is the first that is ready, and those ahead of it need the processor by `time`.
-pub spec fn is_lookahead(order: [Job], at: Int, now: Int, time: Int, tightest: Int) -> Bool {
-  0 <= at < order.size
-    and is_soonest_need(order, at, now, time, tightest)
-    and every k in 0..order.size { (order[k].deadline < order[at].deadline) == (k < at) }
-    and every k in 0..at { now < order[k].release }
-}
-
-pub proof fn safe_until(order: [Job], at: Int, now: Int, time: Int, tightest: Int, start: Int) {
-  require is_lookahead(order, at, now, time, tightest)
-  claim is_safe_start(order, order[at], start) == (at == 0 or start + order[at].cost <= time)
-
-  free_at = start + order[at].cost
-  prove every k in 0..at {
-    is_unharmed(order[..k + 1], free_at) == (free_at <= needed_by(order[..k + 1], now))
-  } by {
-    needed_by_is_exact(order[..k + 1], now, free_at)
-  }
-}
-
-pub proof fn tightest_is_harmed(order: [Job], at: Int, now: Int, time: Int, tightest: Int) {
-  require at > 0, is_lookahead(order, at, now, time, tightest)
-  claim is_first_harmed(order[tightest], order, time + 1)
-  claim time >= first_release(order[..at])
-  claim time >= now + order[at].cost
-    or finish_time(order[..tightest + 1], now + order[at].cost) > order[tightest].deadline
-
-  needed_by_is_exact(order[..tightest + 1], now, time + 1)
-  needed_by_is_exact(order[..tightest + 1], now, now + order[at].cost)
-  prove every k in 0..tightest { is_unharmed(order[..k + 1], time + 1) } by {
-    needed_by_is_exact(order[..k + 1], now, time + 1)
-  }
+// The first of them that needs it then.
+pub spec fn tightest(jobs: [Job], now: Int) -> Job? {
+  last = jobs.last() else return none
+  earlier = jobs[..jobs.size - 1]
+  if needed_by(jobs, now) < soonest_need(earlier, now) { last } else { tightest(earlier, now) }
 }
