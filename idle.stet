@@ -1,6 +1,6 @@
 // A scheduler for periodic jobs that run to completion on one stack. It leaves the processor idle
-// when starting a job now would make a more urgent one late. The more urgent of two jobs is the one
-// with the earlier deadline.
+// when starting a job now would make a more urgent one late. A critical job is more urgent than any
+// ordinary one. Of two jobs of one kind, the more urgent is the one with the earlier deadline.
 //
 // It reads no clock and calls no job. Give it the time, do what it decides, and tell it when a job
 // has finished. Times are in ticks, which may be of any length.
@@ -32,6 +32,8 @@ pub data Task {
   // How soon after its release a job has to finish. If it's none, that's one period.
   deadline: Span? = none,
   offset: Time = 0,
+  // A critical task's jobs are more urgent than those of any ordinary task.
+  critical: Bool = false,
 }
 
 internal fn Task.first_deadline(self) -> Int { @offset + (@deadline else @period) }
@@ -79,11 +81,14 @@ NoTasks is Shown {
 
 pub type Scheduler {
   internal readonly periods: List<Span>,
-  // Each task's first job that hasn't started, kept sorted by `goes_before`.
+  // Each task's first job that hasn't started. The first `critical_count` are the critical ones,
+  // and each kind is kept sorted by `goes_before`.
   pub readonly order: List<Job>,
+  pub readonly critical_count: Size,
   pub readonly running: Job?,
 }
   claim @order.size == @periods.size > 0
+  claim @critical_count <= @order.size
   claim rules.has_one_job_for_each_task(@order)
   claim rules.is_in_order(@order)
   claim every job in @order { 1 <= job.deadline - job.release <= max_ticks }
@@ -105,8 +110,13 @@ pub fn Scheduler.new(tasks: [Task]) -> Scheduler fails NoTasks {
 
   if tasks.is_empty() { fail NoTasks {} }
   var order = List.filled_by(tasks.size, index => first_job(tasks[index], index))
-  order.sort_with(goes_before)
-  Scheduler { periods: tasks.map(task => task.period), order, running: none }
+  order.sort_with((a, b) => {
+    critical = tasks[a.task].critical
+    if critical == tasks[b.task].critical { goes_before(a, b) } else { critical }
+  })
+
+  critical_count = tasks.count(task => task.critical)
+  Scheduler { periods: tasks.map(task => task.period), order, critical_count, running: none }
 }
 
 // Starts the most urgent job that is ready, unless that would make a more urgent one late. Only
@@ -169,17 +179,27 @@ pub fn Scheduler.decide(edit self, now: Time) -> Decision {
   if @running is some(job) { return :busy(job) }
 
   // Every job ahead of the first ready one is upcoming and more urgent.
-  var lookahead = Lookahead(now)
-  for at in 0..@order.size {
-    invariant lookahead.now == now and lookahead.jobs == @order[..at]
-    invariant at == 0 or @order.get(lookahead.tightest) == rules.tightest(lookahead.jobs, now)
+  var critical = Lookahead(now)
+  for at in 0..@critical_count {
+    invariant critical.now == now and critical.jobs == @order[..at]
+    invariant at == 0 or @order.get(critical.tightest) == rules.tightest(critical.jobs, now)
 
     job = @order[at]
-    if job.release <= now { return @start_or_hold(at, lookahead, now) }
-    lookahead.add(job, at)
+    if job.release <= now { return @start_or_hold(at, critical, now) }
+    critical.add(job, at)
   }
 
-  :sleep(lookahead.next_release)
+  var ordinary = Lookahead(now)
+  for at in @critical_count..@order.size {
+    job = @order[at]
+    if job.release <= now {
+      return @start_or_hold(at, ordinary, now, critical.next_release)
+    }
+
+    ordinary.add(job, at)
+  }
+
+  :sleep(min(ordinary.next_release, critical.next_release))
 }
 
 // Starts the job at `at`, unless it would still be running when the lookahead needs the processor.
@@ -188,12 +208,13 @@ inline fn Scheduler.start_or_hold(
   at: Size,
   lookahead: Lookahead,
   now: Time,
+  pause_ends_by: Int = Int.max_value(),
 ) -> Decision {
   held = @order[at]
   latest_safe_start = lookahead.needed_by - held.cost
   if now <= latest_safe_start { return :run(@start(at)) }
-  protects = @order[lookahead.tightest]
-  :pause(Pause { held, latest_safe_start, protects, until: lookahead.next_release })
+  until = min(lookahead.next_release, pause_ends_by)
+  :pause(Pause { held, latest_safe_start, protects: @order[lookahead.tightest], until })
 }
 
 // Starts the most urgent job that is ready, whatever is about to be released.
@@ -241,7 +262,8 @@ fn Scheduler.start(edit self, at: Size) -> Job {
   job = @order[at]
   period = @periods[job.task]
   next = Job { ..job, release: job.release + period, deadline: job.deadline + period }
-  replace_in_order(edit @order, at, next)
+  end_of_kind = if at < @critical_count { @critical_count } else { @order.size }
+  replace_in_order(edit @order[..end_of_kind], at, next)
   @running = job
   job
 }
@@ -257,8 +279,9 @@ fn replace_in_order(edit order: [Job], at: Size, job: Job) {
   order[hole] = job
 }
 
-// The earlier deadline goes first. A tie goes to the earlier release, and then to the earlier task.
-// `decide` relies on that: a ready job is ahead of any upcoming one that is only as urgent.
+// Within a kind, the earlier deadline goes first. A tie goes to the earlier release, and then to
+// the earlier task. `decide` relies on that: a ready job is ahead of any upcoming one that is only
+// as urgent.
 fn goes_before(a: Job, b: Job) -> Bool {
   (a.deadline, a.release, a.task) < (b.deadline, b.release, b.task)
 }

@@ -1,12 +1,12 @@
 import idle { Decision, Scheduler, Task, Time, max_ticks }
 import random
 import ./plain { Plain }
-import ./samples { Shape, crowded_tasks, extreme_time, random_tasks }
+import ./samples { Mix, Shape, crowded_tasks, extreme_time, random_tasks }
 
 // The caller is unruly: it asks early, late and in the middle of jobs, and its jobs take any time.
 test "every decision is the plain scheduler's" (seed: u32) {
   var rng = random.new(seed)
-  tasks = random_tasks(edit rng)
+  tasks = each(Mix.all).marked(random_tasks(edit rng), edit rng)
   var scheduler = Scheduler(tasks), plain = Plain(tasks), now = 0
   for _ in 0..300 {
     expect scheduler.decide(now) == plain.decide(now)
@@ -22,20 +22,22 @@ test "every decision is the plain scheduler's" (seed: u32) {
 test "so is every decision on large sets and times, with a clock that goes back" (seed: u32) {
   var rng = random.new(seed)
   shape = each(Shape.all)
-  _ = check_decisions(shape.tasks(edit rng), shape, edit rng)
+  _ = check_decisions(each(Mix.all).marked(shape.tasks(edit rng), edit rng), shape, edit rng)
 }
 
 test "so is every decision on 300 tasks" {
   var rng = random.new(1)
-  expect check_decisions(crowded_tasks(edit rng, 300), :crowded, edit rng).any(is_pause)
+  tasks = each(Mix.all).marked(crowded_tasks(edit rng, 300), edit rng)
+  expect check_decisions(tasks, :crowded, edit rng).any(is_pause)
 }
 
 // Without this, a change to the samples could leave the tests above with nothing to find.
 test "each shape of task set leads to every kind of decision" {
   var rng = random.new(1), seen = List<Decision>()
   shape = each(Shape.all)
+  mix = each(Mix.all)
   for _ in 0..20 {
-    seen.append(check_decisions(shape.tasks(edit rng), shape, edit rng))
+    seen.append(check_decisions(mix.marked(shape.tasks(edit rng), edit rng), shape, edit rng))
   }
 
   expect seen.count(is_pause) >= 20

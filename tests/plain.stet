@@ -12,16 +12,33 @@ pub fn Plain.decide(edit self, now: Int, looks_ahead: Bool = true) -> Decision {
   if @running is some(job) { return :busy(job) }
   jobs = List
     .filled_by(@tasks.size, index => nth_job(@tasks, index, @started[index]))
-    .sorted_by(job => (job.deadline, job.release, job.task))
+    .sorted_by(job => (not @is_critical(job), job.deadline, job.release, job.task))
 
   ready = jobs.first_where(job => job.release <= now) else return :sleep(first_release(jobs))
-  urgent = jobs.filter(job => job.deadline < ready.deadline)
-  starts = List.filled_by(urgent.size, at => latest_safe_start(ready, urgent[..at + 1]))
-  if looks_ahead and starts.find_min_by(start => start) is some(at) and starts[at] < now {
-    until = first_release(urgent)
-    return :pause(Pause { held: ready, latest_safe_start: starts[at], protects: urgent[at], until })
-  }
+  if not looks_ahead { return @start(ready) }
+  upcoming = jobs.filter(job => job.release > now)
+  pause = @hold(ready, upcoming, now) else return @start(ready)
+  if @is_critical(ready) { return :pause(pause) }
+  next = jobs.filter(job => @is_critical(job)).min_by(job => job.release) else return :pause(pause)
+  :pause(Pause { ..pause, until: min(pause.until, next.release) })
+}
 
+fn Plain.is_critical(self, job: Job) -> Bool { @tasks[job.task].critical }
+
+// The pause that the lookahead calls for, if any.
+fn Plain.hold(self, ready: Job, upcoming: [Job], now: Int) -> Pause? {
+  urgent = upcoming.filter(
+    job => @is_critical(job) == @is_critical(ready) and job.deadline < ready.deadline
+  )
+
+  starts = List.filled_by(urgent.size, at => latest_safe_start(ready, urgent[..at + 1]))
+  at = try starts.find_min_by(start => start)
+  if starts[at] >= now { return none }
+  until = first_release(urgent)
+  Pause { held: ready, latest_safe_start: starts[at], protects: urgent[at], until }
+}
+
+fn Plain.start(edit self, ready: Job) -> Decision {
   @started[ready.task] += 1
   @running = ready
   :run(ready)

@@ -2,7 +2,7 @@ import idle { Job, NoTasks, Pause, Task, max_ticks }
 import random
 import ../simulation { Event, Policy, Run, Score, Tally, compare, play }
 import ./plain { Plain, nth_job }
-import ./samples { crowded_tasks, random_tasks, stretched }
+import ./samples { Mix, crowded_tasks, random_tasks, stretched }
 
 const billing = Task { name: "billing", period: 40, cost: 8 }
 const check = Task { name: "check", period: 20, cost: 2, deadline: 5, offset: 4 }
@@ -38,7 +38,7 @@ test "a job that never got to start has missed, in a run of any length" {
 
 test "both runs match the plain scheduler's, with misses counted job by job" (seed: u32, end: u8) {
   var rng = random.new(seed)
-  tasks = random_tasks(edit rng)
+  tasks = each(Mix.all).marked(random_tasks(edit rng), edit rng)
   both = compare(tasks, end)
   expect both.lookahead == plain_run(tasks, :lookahead, end)
   expect both.always_busy == plain_run(tasks, :always_busy, end)
@@ -46,7 +46,7 @@ test "both runs match the plain scheduler's, with misses counted job by job" (se
 
 test "so do both runs of many tasks" (seed: u32) {
   var rng = random.new(seed)
-  tasks = crowded_tasks(edit rng, rng.between(7, 40))
+  tasks = each(Mix.all).marked(crowded_tasks(edit rng, rng.between(7, 40)), edit rng)
   both = compare(tasks, 200)
   expect both.lookahead == plain_run(tasks, :lookahead, 200)
   expect both.always_busy == plain_run(tasks, :always_busy, 200)
@@ -55,7 +55,7 @@ test "so do both runs of many tasks" (seed: u32) {
 // A plain run takes a step for each tick, so a run on large times is compared with a small one.
 test "a run is the same in the shortest ticks that fit" (seed: u32, length: u8) {
   var rng = random.new(seed)
-  tasks = random_tasks(edit rng)
+  tasks = each(Mix.all).marked(random_tasks(edit rng), edit rng)
   factor = max_ticks / max(128, Int(length))
   small = compare(tasks, length)
   large = compare(tasks.map(task => stretched(task, factor)), factor * length)
@@ -65,7 +65,7 @@ test "a run is the same in the shortest ticks that fit" (seed: u32, length: u8) 
 
 test "a run is the same if it ends at the clock's last tick" (seed: u32, length: u8) {
   var rng = random.new(seed)
-  tasks = random_tasks(edit rng)
+  tasks = each(Mix.all).marked(random_tasks(edit rng), edit rng)
   end = 12 + Int(length)  // This is after every offset.
   delay = max_ticks - end
   early = compare(tasks, end)
@@ -100,7 +100,7 @@ fn retimed_job(job: Job, factor: Int, delay: Int) -> Job {
 
 test "play hands over the events that compare keeps, and gives the same score" (seed: u32) {
   var rng = random.new(seed), events = List<Event>()
-  tasks = random_tasks(edit rng)
+  tasks = each(Mix.all).marked(random_tasks(edit rng), edit rng)
   policy = each(Policy.all)
   score = play(tasks, policy, 300, event => events.push(event))
   both = compare(tasks, 300)
@@ -111,7 +111,7 @@ test "play hands over the events that compare keeps, and gives the same score" (
 // This looks only at the events, as a user who doubted the scheduler would.
 test "jobs run in turn, once each, and every pause ends in time" (seed: u32) {
   var rng = random.new(seed)
-  tasks = random_tasks(edit rng)
+  tasks = each(Mix.all).marked(random_tasks(edit rng), edit rng)
   var free_at = 0, started = List.filled(tasks.size, 0)
   _ = play(tasks, each(Policy.all), 500, event => match event {
     :ran(start, job) => {

@@ -14,6 +14,17 @@ pub fn random_tasks(edit rng: random.Rng) -> List<Task> {
   })
 }
 
+// Which of a sample's tasks are marked critical.
+pub type Mix = ordinary | mixed
+
+pub fn Mix.marked(self, tasks: [Task], edit rng: random.Rng) -> List<Task> {
+  if self == :ordinary { return tasks }
+
+  // A few critical tasks leave gaps for the others, where many would fill the processor.
+  one_in = rng.between(2, max(3, tasks.size))
+  tasks.map(task => Task { ..task, critical: rng.below(one_in) == 0 })
+}
+
 // Stretched by this, the samples' longest times are close to `max_ticks`.
 const huge_unit = max_ticks / 128
 
@@ -51,7 +62,7 @@ pub fn crowded_tasks(edit rng: random.Rng, count: Size) -> List<Task> {
 // The same task, in ticks that are `factor` times as short.
 pub fn stretched(task: Task, factor: Int) -> Task {
   Task {
-    name: task.name,
+    ..task,
     period: task.period * factor,
     cost: task.cost * factor,
     deadline: task.deadline.map(deadline => deadline * factor),
