@@ -52,13 +52,14 @@ pub data Job {
 pub data Pause {
   // The most urgent job that is ready.
   held: Job,
-  // The last time at which the lookahead would have let the held job start. It's in the past, and
-  // may be before that job's release, or before 0.
+  // The last time at which the lookahead, or else the cut-off, would have let the held job start.
+  // It's in the past, and may be before that job's release, or before 0.
   latest_safe_start: Int,
   // The upcoming job that the lookahead shows to be late if the held one starts now. It may show
-  // it late after the pause too.
+  // it late after the pause too. Or else it's the next critical job, whose cut-off is too soon.
   protects: Job,
-  // The next release of any job that is more urgent than the held one.
+  // The next release of any job that is more urgent than the held one. In a pause for the cut-off,
+  // it's the next release of any upcoming job, since that one may fit.
   until: Int,
 }
 
@@ -178,28 +179,48 @@ pub fn Scheduler.decide(edit self, now: Time) -> Decision {
 
   if @running is some(job) { return :busy(job) }
 
-  // Every job ahead of the first ready one is upcoming and more urgent.
-  var critical = Lookahead(now)
+  // Every job ahead of the first ready one is upcoming and more urgent. Of those passed so far,
+  // `next` is the one that is released first, and `second_release` is the first of the others'.
+  var critical = Lookahead(now), next = 0, second_release = Int.max_value()
   for at in 0..@critical_count {
     invariant critical.now == now and critical.jobs == @order[..at]
     invariant at == 0 or @order.get(critical.tightest) == rules.tightest(critical.jobs, now)
 
     job = @order[at]
     if job.release <= now { return @start_or_hold(at, critical, now) }
+    if job.release < critical.next_release { next = at }
+    second_release = min(second_release, max(job.release, critical.next_release))
     critical.add(job, at)
   }
 
-  var ordinary = Lookahead(now)
+  cut_off = if @critical_count == 0 { Int.max_value() } else { @cut_off(next, second_release) }
+
+  // `held` is the most urgent ready job, if that would end after the cut-off.
+  var ordinary = Lookahead(now), held: Job? = none
   for at in @critical_count..@order.size {
     job = @order[at]
-    if job.release <= now {
-      return @start_or_hold(at, ordinary, now, critical.next_release)
-    }
+    if job.release > now {
+      ordinary.add(job, at)
+    } else if held is none {
+      if now + job.cost <= cut_off {
+        return @start_or_hold(at, ordinary, now, critical.next_release)
+      }
 
-    ordinary.add(job, at)
+      held = job
+    }
   }
 
-  :sleep(min(ordinary.next_release, critical.next_release))
+  until = min(ordinary.next_release, critical.next_release)
+  job = held else return :sleep(until)
+  :pause(Pause { held: job, latest_safe_start: cut_off - job.cost, protects: @order[next], until })
+}
+
+// How long the next critical job can be kept waiting. It has to be on time, and over before any
+// other critical job is released, so that the wait changes nothing for those.
+fn Scheduler.cut_off(self, next: Size, second_release: Int) -> Int {
+  job = @order[next]
+  ends_by = min(job.deadline, min(second_release, job.release + @periods[job.task]))
+  max(ends_by - job.cost, job.release)
 }
 
 // Starts the job at `at`, unless it would still be running when the lookahead needs the processor.

@@ -1,7 +1,7 @@
-import idle { Span, Task, Time }
+import idle { Job, Span, Task, Time, max_ticks }
 import random
 import ../simulation { Run, compare }
-import ./samples { random_tasks }
+import ./samples { Mix, crowded_tasks, random_tasks }
 
 fn task(name: Str, period: Span, cost: Span, deadline: Span? = none, offset: Time = 0) -> Task {
   Task { name, period, cost, deadline, offset }
@@ -43,6 +43,90 @@ test "a pause for an ordinary job ends by the next critical job's release" {
   tasks = [check, task("billing", 100, 14), task("beep", 50, 1, 1, offset: 12)]
   expect timeline(tasks, 30)
     == ["0..10 hold billing for beep (-2)", "10..12 check", "12..13 beep", "13..27 billing"]
+}
+
+test "a job that would end after the cut-off never starts, and stays its task's next job" {
+  tasks = [critical("check", 20, 2, 6), task("billing", 30, 23)]
+  expect timeline(tasks, 40) == [
+    "0..2 check",
+    "2..20 hold billing for check (1)",
+    "20..22 check",
+    "22..40 hold billing for check (21)",
+  ]
+
+  expect compare(tasks, 1000).lookahead.events.last() is some(:paused(982, pause))
+    and pause.held == Job { task: 1, release: 0, deadline: 30, cost: 23 }
+}
+
+test "a job may end at the cut-off" {
+  tasks = [critical("check", 20, 2, 6), task("billing", 30, 22)]
+  expect timeline(tasks, 26) == ["0..2 check", "2..24 billing", "24..26 check"]
+  expect misses(compare(tasks, 40).lookahead)[0] == 0
+}
+
+test "the next critical job has to end by every other critical task's release" {
+  check = critical("check", 20, 2, 10, offset: 10)
+  relay = critical("relay", 40, 3, 3, offset: 15)
+  expect timeline([check, relay, task("log", 100, 13)], 30)
+    == ["0..13 log", "13..15 check", "15..18 relay"]
+  expect timeline([check, relay, task("log", 100, 14)], 30) == [
+    "0..10 hold log for check (-1)",
+    "10..12 check",
+    "12..15 hold log for relay (1)",
+    "15..18 relay",
+    "18..32 log",
+  ]
+}
+
+test "of two critical jobs released together, the more urgent is next, and can't be delayed" {
+  check = critical("check", 20, 2, 10, offset: 10)
+  relay = critical("relay", 40, 3, 8, offset: 10)
+  expect timeline([check, relay, task("log", 100, 10)], 30)
+    == ["0..10 log", "10..13 relay", "13..15 check"]
+  expect timeline([check, relay, task("log", 100, 11)], 30)
+    == ["0..10 hold log for relay (-1)", "10..13 relay", "13..15 check", "15..26 log"]
+}
+
+test "the next critical job has to end by its own task's following release" {
+  check = critical("check", 10, 2, 50, offset: 5)
+  expect timeline([check, task("log", 100, 13)], 15) == ["0..13 log", "13..15 check"]
+  expect timeline([check, task("log", 100, 14)], 15)
+    == ["0..5 hold log for check (-1)", "5..7 check", "7..21 log"]
+}
+
+test "the largest times and costs don't overflow the cut-off" {
+  check = critical("check", max_ticks, each(1, max_ticks), offset: max_ticks)
+  expect timeline([check, task("log", max_ticks, max_ticks, offset: 1)], max_ticks)[0]
+    == if check.cost == 1 {
+      "1..{max_ticks + 1} log"
+    } else {
+      "1..{max_ticks} hold log for check (0)"
+    }
+}
+
+// The critical jobs that are due by `end` and finish on time, as each one's name and release.
+fn critical_on_time(tasks: [Task], end: Time) -> List<(Text, Int)> {
+  var found = List<(Text, Int)>()
+  for event in compare(tasks, end).lookahead.events {
+    :ran(start, job) = event else continue
+    if tasks[job.task].critical and start + job.cost <= job.deadline <= end {
+      found.push((tasks[job.task].name, job.release))
+    }
+  }
+
+  found
+}
+
+test "the same critical jobs are on time with ordinary tasks as without" (seed: u32, end: u8) {
+  var rng = random.new(seed)
+  for round in 0..20 {
+    sample = if round % 4 == 0 { crowded_tasks(edit rng, 12) } else { random_tasks(edit rng) }
+    tasks = Mix.mixed.marked(sample, edit rng)
+    alone = tasks.filter(one => one.critical)
+    if not alone.is_empty() {
+      expect critical_on_time(tasks, end) == critical_on_time(alone, end)
+    }
+  }
 }
 
 test "marking every task critical changes no event and no score" (seed: u32, end: u8) {

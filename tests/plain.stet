@@ -17,10 +17,33 @@ pub fn Plain.decide(edit self, now: Int, looks_ahead: Bool = true) -> Decision {
   ready = jobs.first_where(job => job.release <= now) else return :sleep(first_release(jobs))
   if not looks_ahead { return @start(ready) }
   upcoming = jobs.filter(job => job.release > now)
+  critical = jobs.filter(job => @is_critical(job))
+  if @is_critical(ready) or critical.is_empty() {
+    return :pause(@hold(ready, upcoming, now) else return @start(ready))
+  }
+
+  next = critical.min_by(job => job.release) else panic("there is a critical job")
+  cut_off = @cut_off(next, critical)
+  if now + ready.cost > cut_off {
+    latest_safe_start = cut_off - ready.cost
+    until = first_release(upcoming)
+    return :pause(Pause { held: ready, latest_safe_start, protects: next, until })
+  }
+
   pause = @hold(ready, upcoming, now) else return @start(ready)
-  if @is_critical(ready) { return :pause(pause) }
-  next = jobs.filter(job => @is_critical(job)).min_by(job => job.release) else return :pause(pause)
   :pause(Pause { ..pause, until: min(pause.until, next.release) })
+}
+
+fn Plain.cut_off(self, next: Job, critical: [Job]) -> Int {
+  task = @tasks[next.task]
+  following_release = task.offset + (@started[next.task] + 1) * task.period
+  var starts: List<Int> = [next.deadline - next.cost, following_release - next.cost]
+  for other in critical {
+    if other != next { starts.push(other.release - next.cost) }
+  }
+
+  latest = starts.min() else panic("there is always a deadline")
+  if latest < next.release { next.release } else { latest }
 }
 
 fn Plain.is_critical(self, job: Job) -> Bool { @tasks[job.task].critical }

@@ -123,11 +123,15 @@ test "jobs run in turn, once each, and every pause ends in time" (seed: u32) {
     :paused(start, pause) => {
       expect free_at <= start < pause.until <= pause.protects.release
       expect pause.protects == nth_job(tasks, pause.protects.task, started[pause.protects.task])
-      expect pause.held.release <= start and pause.protects.deadline < pause.held.deadline
+      expect pause.held.release <= start
+      expect urgency(pause.protects, tasks) < urgency(pause.held, tasks)
       free_at = pause.until
     }
   })
 }
+
+// The more urgent job has the lesser value.
+fn urgency(job: Job, tasks: [Task]) -> (Bool, Int) { (not tasks[job.task].critical, job.deadline) }
 
 fn plain_run(tasks: [Task], policy: Policy, end: Int) -> Run {
   var plain = Plain(tasks), events = List<Event>(), free_at = 0, paused_ticks = 0, is_paused = false
