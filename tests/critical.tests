@@ -1,7 +1,8 @@
 import idle { Job, Span, Task, Time, max_ticks }
 import random
 import ../simulation { Run, compare }
-import ./samples { Mix, crowded_tasks, random_tasks }
+import ./plain { nth_job }
+import ./samples { Mix, crowded_tasks, gapped_tasks, random_tasks }
 
 fn task(name: Str, period: Span, cost: Span, deadline: Span? = none, offset: Time = 0) -> Task {
   Task { name, period, cost, deadline, offset }
@@ -94,6 +95,52 @@ test "the next critical job has to end by its own task's following release" {
     == ["0..5 hold log for check (-1)", "5..7 check", "7..21 log"]
 }
 
+test "a job goes ahead of one that doesn't fit only if it's over by the critical release" {
+  check = critical("check", 20, 2, 6, offset: 10)
+  tasks = [check, task("billing", 100, 15), task("log", 200, 11), task("lamp", 300, 10)]
+  expect timeline(tasks, 30)
+    == ["0..10 lamp", "10..12 check", "12..27 billing", "27..30 hold log for check (23)"]
+  expect lines(compare(tasks, 30).always_busy, tasks)[0] == "0..15 billing"
+}
+
+test "a pause for the cut-off ends at any release, since that job may fit" {
+  check = critical("check", 20, 2, 6, offset: 10)
+  expect timeline([check, task("billing", 100, 15), task("lamp", 300, 1, offset: 4)], 30) == [
+    "0..4 hold billing for check (-1)",
+    "4..5 lamp",
+    "5..10 hold billing for check (-1)",
+    "10..12 check",
+    "12..27 billing",
+  ]
+}
+
+test "the lookahead judges a job that would go ahead, and no other job is then tried" {
+  check = critical("check", 20, 2, 6, offset: 10)
+  beep = task("beep", 50, 1, 2, offset: 4)
+  tasks = [check, task("billing", 100, 15), task("lamp", 300, 8), beep]
+  expect timeline(tasks, 10)
+    == ["0..4 hold lamp for beep (-3)", "4..5 beep", "5..10 hold billing for check (-1)"]
+  expect timeline(tasks + [task("blink", 400, 1)], 4) == ["0..4 hold lamp for beep (-3)"]
+}
+
+test "when the charger's billing grows too long, only billing misses" {
+  tasks = [
+    critical("check", 20, 2, 6),
+    task("current", 25, 3, offset: 2),
+    task("meter", 50, 5, offset: 7),
+    task("billing", 100, 23, offset: 10),
+  ]
+
+  both = compare(tasks, 100_000)
+  expect misses(both.lookahead) == [0, 0, 0, 999]
+  expect both.lookahead.score.pauses == 8998 and both.lookahead.score.paused_ticks == 67_998
+  expect both.report().contains("never started: billing, 999 jobs, first due at 110\n\nAlways busy")
+  expect misses(both.always_busy) == [1000, 0, 0, 0]
+
+  unmarked = compare(tasks.map(one => Task { ..one, critical: false }), 100_000)
+  expect misses(unmarked.lookahead)[..2] == [999, 999]
+}
+
 test "the largest times and costs don't overflow the cut-off" {
   check = critical("check", max_ticks, each(1, max_ticks), offset: max_ticks)
   expect timeline([check, task("log", max_ticks, max_ticks, offset: 1)], max_ticks)[0]
@@ -121,12 +168,48 @@ test "the same critical jobs are on time with ordinary tasks as without" (seed: 
   var rng = random.new(seed)
   for round in 0..20 {
     sample = if round % 4 == 0 { crowded_tasks(edit rng, 12) } else { random_tasks(edit rng) }
-    tasks = Mix.mixed.marked(sample, edit rng)
-    alone = tasks.filter(one => one.critical)
-    if not alone.is_empty() {
+    for tasks in [Mix.mixed.marked(sample, edit rng), gapped_tasks(edit rng)] {
+      alone = tasks.filter(one => one.critical)
+      if alone.is_empty() { continue }
       expect critical_on_time(tasks, end) == critical_on_time(alone, end)
     }
   }
+}
+
+test "a job that goes ahead of a more urgent ready one is over by every critical release" (
+  seed: u32,
+) {
+  _ = check_overtakes(seed)
+}
+
+// Without this, a change to the samples could leave the test above with nothing to find.
+expect check_overtakes(1) >= 20
+
+// Returns how many jobs went ahead. It looks only at the events, as a user who doubted them would.
+fn check_overtakes(seed: u32) -> Int {
+  var rng = random.new(seed), overtakes = 0
+  for _ in 0..20 {
+    tasks = gapped_tasks(edit rng)
+    var started = List.filled(tasks.size, 0)
+    for event in compare(tasks, 300).lookahead.events {
+      :ran(start, job) = event else continue
+      jobs = List.filled_by(tasks.size, index => nth_job(tasks, index, started[index]))
+      critical_jobs = jobs.filter(other => tasks[other.task].critical)
+      if jobs.any(other => other.release <= start and rank(other, tasks) < rank(job, tasks)) {
+        expect not critical_jobs.is_empty()
+        expect critical_jobs.all(other => start + job.cost <= other.release)
+        overtakes += 1
+      }
+
+      started[job.task] += 1
+    }
+  }
+
+  overtakes
+}
+
+fn rank(job: Job, tasks: [Task]) -> (Bool, Int, Int, Int) {
+  (not tasks[job.task].critical, job.deadline, job.release, job.task)
 }
 
 test "marking every task critical changes no event and no score" (seed: u32, end: u8) {

@@ -1,7 +1,7 @@
 import idle { Decision, Scheduler, Task, Time, max_ticks }
 import random
 import ./plain { Plain }
-import ./samples { Mix, Shape, crowded_tasks, extreme_time, random_tasks }
+import ./samples { Mix, Shape, crowded_tasks, extreme_time, gapped_tasks, random_tasks }
 
 // The caller is unruly: it asks early, late and in the middle of jobs, and its jobs take any time.
 test "every decision is the plain scheduler's" (seed: u32) {
@@ -23,6 +23,11 @@ test "so is every decision on large sets and times, with a clock that goes back"
   var rng = random.new(seed)
   shape = each(Shape.all)
   _ = check_decisions(each(Mix.all).marked(shape.tasks(edit rng), edit rng), shape, edit rng)
+}
+
+test "so is every decision in the gaps between critical jobs" (seed: u32) {
+  var rng = random.new(seed)
+  _ = check_decisions(gapped_tasks(edit rng), :small, edit rng)
 }
 
 test "so is every decision on 300 tasks" {

@@ -24,13 +24,15 @@ pub fn Plain.decide(edit self, now: Int, looks_ahead: Bool = true) -> Decision {
 
   next = critical.min_by(job => job.release) else panic("there is a critical job")
   cut_off = @cut_off(next, critical)
-  if now + ready.cost > cut_off {
+  fitting = jobs.filter(job => job.release <= now and now + job.cost <= next.release)
+  if now + ready.cost > cut_off and fitting.is_empty() {
     latest_safe_start = cut_off - ready.cost
     until = first_release(upcoming)
     return :pause(Pause { held: ready, latest_safe_start, protects: next, until })
   }
 
-  pause = @hold(ready, upcoming, now) else return @start(ready)
+  candidate = if now + ready.cost <= cut_off { ready } else { fitting[0] }
+  pause = @hold(candidate, upcoming, now) else return @start(candidate)
   :pause(Pause { ..pause, until: min(pause.until, next.release) })
 }
 

@@ -2,7 +2,7 @@ import idle { Job, NoTasks, Pause, Task, max_ticks }
 import random
 import ../simulation { Event, Policy, Run, Score, Tally, compare, play }
 import ./plain { Plain, nth_job }
-import ./samples { Mix, crowded_tasks, random_tasks, stretched }
+import ./samples { Mix, crowded_tasks, gapped_tasks, random_tasks, stretched }
 
 const billing = Task { name: "billing", period: 40, cost: 8 }
 const check = Task { name: "check", period: 20, cost: 2, deadline: 5, offset: 4 }
@@ -50,6 +50,14 @@ test "so do both runs of many tasks" (seed: u32) {
   both = compare(tasks, 200)
   expect both.lookahead == plain_run(tasks, :lookahead, 200)
   expect both.always_busy == plain_run(tasks, :always_busy, 200)
+}
+
+test "so do both runs of tasks that have to fit between critical ones" (seed: u32) {
+  var rng = random.new(seed)
+  tasks = gapped_tasks(edit rng)
+  both = compare(tasks, 300)
+  expect both.lookahead == plain_run(tasks, :lookahead, 300)
+  expect both.always_busy == plain_run(tasks, :always_busy, 300)
 }
 
 // A plain run takes a step for each tick, so a run on large times is compared with a small one.

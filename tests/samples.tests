@@ -59,6 +59,19 @@ pub fn crowded_tasks(edit rng: random.Rng, count: Size) -> List<Task> {
   })
 }
 
+// Makes a few short critical tasks, among ordinary ones that may or may not fit between them.
+pub fn gapped_tasks(edit rng: random.Rng) -> List<Task> {
+  count = rng.between(3, 8)
+  always_critical = rng.below(count)
+  List.filled_by(count, index => {
+    critical = index == always_critical or rng.below(5) == 0
+    period = if critical { rng.between(10, 40) } else { rng.between(20, 80) }
+    cost = rng.between(1, if critical or rng.below(2) == 0 { 4 } else { 30 })
+    deadline = if rng.below(3) == 0 { none } else { some(rng.between(1, period + 8)) }
+    Task { name: "task {index}", period, cost, deadline, offset: rng.below(20), critical }
+  })
+}
+
 // The same task, in ticks that are `factor` times as short.
 pub fn stretched(task: Task, factor: Int) -> Task {
   Task {
