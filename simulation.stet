@@ -310,7 +310,8 @@ fn Comparison.misses(self) -> Text {
   for index, task in @tasks {
     patient = @lookahead.score.tallies[index]
     busy = @always_busy.score.tallies[index]
-    rows.push([task.name, "{patient.due}", "{patient.missed}", "{busy.missed}"])
+    label = if task.critical { "{task.name} (critical)" } else { task.name }
+    rows.push([label, "{patient.due}", "{patient.missed}", "{busy.missed}"])
   }
 
   unicode.format_table(rows, [:left, :right, :right, :right])

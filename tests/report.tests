@@ -2,7 +2,7 @@ import idle { Job, Task, max_ticks, too_long }
 import random
 import ../simulation { Run, compare }
 import ./plain { nth_job }
-import ./samples { random_tasks }
+import ./samples { Mix, random_tasks }
 
 const billing = Task { name: "billing", period: 40, cost: 8 }
 const check = Task { name: "check", period: 20, cost: 2, deadline: 5, offset: 4 }
@@ -80,6 +80,32 @@ test "jobs that never started come after the late ones, and don't change their p
 
     Too long for any gap:
     billing costs 22, but at most 21 fits between two jobs of check
+
+    """
+}
+
+test "only the table shows that a task is critical" {
+  tasks = [
+    Task { name: "check", period: 20, cost: 2, deadline: 6, critical: true },
+    Task { name: "billing", period: 30, cost: 23 },
+  ]
+
+  expect compare(tasks, 40).report() == """
+    With lookahead (2 pauses, for 36 of 40 ticks):
+     2..20  pause  billing waits to protect check (released 20, due 26)
+    22..40  pause  billing waits to protect check (released 40, due 46)
+    never started: billing, 1 job, first due at 30
+
+    Always busy:
+    25..27  late  check was due at 26
+
+    Missed deadlines:
+    task              jobs due  lookahead  always busy
+    check (critical)         2          0            1
+    billing                  1          1            0
+
+    Too long for any gap:
+    billing costs 23, but at most 22 fits between two jobs of check
 
     """
 }
@@ -167,14 +193,14 @@ test "a job isn't shown as late unless the run reaches its deadline" {
 
 test "the report has a line for every pause" (seed: u32) {
   var rng = random.new(seed)
-  both = compare(random_tasks(edit rng), 300)
+  both = compare(each(Mix.all).marked(random_tasks(edit rng), edit rng), 300)
   pauses = both.lookahead.events.count(event => event is :paused(_, _))
   expect both.report().count("waits to protect") == pauses
 }
 
 test "the report says what the comparison holds, and nothing else" (seed: u32, end: u8) {
   var rng = random.new(seed)
-  tasks = random_tasks(edit rng)
+  tasks = each(Mix.all).marked(random_tasks(edit rng), edit rng)
   both = compare(tasks, end)
   score = both.lookahead.score
   noun = if score.pauses == 1 { "pause" } else { "pauses" }
@@ -187,7 +213,8 @@ test "the report says what the comparison holds, and nothing else" (seed: u32, e
   lines.append(["", "Missed deadlines:", "task jobs due lookahead always busy"])
   for index, tally in score.tallies {
     busy = both.always_busy.score.tallies[index]
-    lines.push("{tasks[index].name} {tally.due} {tally.missed} {busy.missed}")
+    mark = if tasks[index].critical { " (critical)" } else { "" }
+    lines.push("{tasks[index].name}{mark} {tally.due} {tally.missed} {busy.missed}")
   }
 
   for at, found in too_long(tasks) {
@@ -243,7 +270,7 @@ test "the report shows a job that ends after the clock's last tick" {
 // This reads the report as a user would, and holds each section against the table.
 test "each miss that the table counts is shown exactly once" (seed: u32, end: u8) {
   var rng = random.new(seed)
-  tasks = random_tasks(edit rng)
+  tasks = each(Mix.all).marked(random_tasks(edit rng), edit rng)
   both = compare(tasks, end)
   report = both.report()
   (heading, run, column) =
@@ -251,7 +278,8 @@ test "each miss that the table counts is shown exactly once" (seed: u32, end: u8
   lines = section(report, heading)
   for index, task in tasks {
     shown = lines.flat_map(line => deadlines_shown(line, task))
-    expect shown.size == number_in(section(report, "Missed deadlines")[index + 1], column)
+    row = section(report, "Missed deadlines")[index + 1]
+    expect shown.size == number_in(row, if task.critical { column + 1 } else { column })
     expect shown == deadlines_missed(run, tasks, index, end)
     if not shown.is_empty() { expect not lines.has("no job ran late") }
   }

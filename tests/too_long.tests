@@ -1,7 +1,7 @@
 import idle { Span, Task, TooLong, max_ticks, too_long }
 import random
 import ../simulation { Policy, play }
-import ./samples { Shape, random_tasks }
+import ./samples { Mix, Shape, random_tasks }
 
 fn task(period: Span, cost: Span, deadline: Span? = none) -> Task {
   Task { name: "task", period, cost, deadline }
@@ -53,6 +53,12 @@ test "the answer matches a search of every pair" (seed: u32, shape: Shape) {
   expect too_long(tasks) == expected
 }
 
+test "marking tasks critical changes no warning" (seed: u32, shape: Shape) {
+  var rng = random.new(seed)
+  tasks = shape.tasks(edit rng)
+  expect too_long(Mix.mixed.marked(tasks, edit rng)) == too_long(tasks)
+}
+
 fn plain_room(other: Task) -> Int {
   second_starts_by = other.period + (other.deadline else other.period) - other.cost
   if second_starts_by < other.cost { 0 } else { second_starts_by - other.cost }
@@ -63,7 +69,7 @@ test "if a task that is too long runs between two jobs of the other, the second 
 ) {
   var rng = random.new(seed)
   policy = each(Policy.all)
-  tasks = random_tasks(edit rng)
+  tasks = each(Mix.all).marked(random_tasks(edit rng), edit rng)
   for found in too_long(tasks) {
     var has_first = false, is_between = false
     _ = play(tasks, policy, 500, event => if event is :ran(start, job) {
