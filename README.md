@@ -45,6 +45,21 @@ the run's end and never started. Those come last, with one line for each task:
 never started: check, 3 jobs, first due at 6
 ```
 
+## Put a task first
+Mark a task *critical* if you'd rather lose other work than have it late. The others are *ordinary*.
+```stet
+Task { name: "check", period: 20, cost: 2, deadline: 6, critical: true }
+```
+**What it promises.** With the lookahead, a critical job that's on time when the critical tasks are
+simulated alone is also on time with any ordinary tasks beside them, however overloaded. Critical
+tasks can still make each other late, so simulate them alone too. The report's table has
+"(critical)" after their names.
+
+**What it costs.** A critical job goes before any ordinary one, however far off its own deadline is.
+An ordinary job that never fits between the critical ones never starts, and nor do its task's later
+jobs. So **an ordinary task can starve, even with no warning, and only simulating shows it.** Look
+for "never started" in the report. The warnings below take no account of the mark.
+
 ## Find the tasks that fit in no gap
 The *room* that a task leaves is the longest job that can run between two of its jobs in a row, with
 the second still on time. That's its period plus its deadline, less twice its cost, or 0 if that's
@@ -84,11 +99,18 @@ demo/controller.stet is a car charger's main loop to start from, and demo/compar
 same charger. Build one with `stet build demo/controller.stet -o tmp/controller`.
 
 ## How it decides
-The more urgent of two jobs is the one with the earlier deadline. The scheduler keeps each task's
-next job in that order, and walks it once, as far as the first job that is ready. The jobs that it
-passes are upcoming and more urgent. The *lookahead* plays them out in order, each waiting for its
-release, and so finds the ready job's latest safe start. If that has passed, it pauses until the
-first of those releases.
+A critical job is more urgent than any ordinary one. Of two jobs of one kind, the more urgent is the
+one with the earlier deadline. The scheduler keeps each task's next job in that order, and walks it
+once, as far as the *candidate*, which is usually the first job that is ready. The *lookahead* holds
+the upcoming jobs of the candidate's kind that are more urgent. It plays them out in order, each
+waiting for its release, and so finds the candidate's latest safe start. If that has passed, the
+scheduler pauses until the first release of any more urgent upcoming job.
+
+While a critical job is ready, ordinary ones play no part. Otherwise the *next critical job* is the
+one released first. Its *cut-off* is the latest start at which it would end by its deadline, and by
+the release of any other critical job, but is never before its own release. If the most urgent ready
+job would end after the cut-off, the candidate is the most urgent ready one that would be over by the
+next critical job's release. If there's none, the scheduler pauses until any upcoming job is released.
 
 A decision takes about 6 ns with 4 tasks, 70 ns with 64 and 1 µs with 1,024, on an x86-64 server
 (bench/main.stet).
@@ -97,9 +119,12 @@ Pausing doesn't guarantee that every deadline is met, so simulate your own tasks
 - The lookahead sees one job of each task, and not the ones after it.
 - It plays jobs in order of urgency, so it may show one late that would really run earlier, in a gap.
   The pause is then needless. Rarely, it causes a miss where the always-busy scheduler has none.
-- A job that fits in no gap waits until its own deadline is the nearest, and then runs. For such
-  tasks the pauses can cause more misses than they prevent. `too_long` names those that are too long
-  for another task's room.
+- A job that fits in no gap between those of its own kind waits until its own deadline is the nearest,
+  and then runs. For such tasks the pauses can cause more misses than they prevent. `too_long` names
+  those that are too long for another task's room.
+- A starving job ends up the most urgent ordinary one for good. Every other ordinary job then has to
+  be over by the next critical release, so one that needs the time up to the cut-off starves too.
+- The lookahead for an ordinary job doesn't count the critical jobs that will run in between.
 - A late job still runs. After a stall, a task runs once for each release that it missed.
 - A simulated job takes its whole cost. A real one that ends early changes what starts next, which
   can, rarely, lead to a miss that the simulation didn't show.

@@ -2,11 +2,11 @@
 // time, rounded up, plus the tick that the clock may be behind.
 import idle { Task }
 
-pub table Chore   | period: Int | cost: Int | deadline: Int | offset: Int {
-  safety_check    | 20          | 2         | 6             | 0
-  current_control | 25          | 3         | 25            | 2
-  meter_reading   | 50          | 5         | 50            | 7
-  billing         | 100         | 15        | 100           | 10
+pub table Chore   | period: Int | cost: Int | deadline: Int | offset: Int | critical: Bool {
+  safety_check    | 20          | 2         | 6             | 0           | true
+  current_control | 25          | 3         | 25            | 2           | false
+  meter_reading   | 50          | 5         | 50            | 7           | false
+  billing         | 100         | 15        | 100           | 10          | false
 }
 
 // A job's `task` is a position in this list, and so in `Chore.all`.
@@ -17,5 +17,6 @@ pub fn tasks() -> List<Task> {
     cost: chore.cost,
     deadline: chore.deadline,
     offset: chore.offset,
+    critical: chore.critical,
   })
 }

@@ -6,5 +6,5 @@ test "billing waits for the safety check, which the always-busy scheduler makes 
   expect code == 0
   out = stdout.out.utf8_lossy()
   expect out.contains("12..20  pause  billing waits to protect safety check (released 20, due 26)")
-  expect out.contains("safety check           10          0            2\n")
+  expect out.contains("safety check (critical)        10          0            2\n")
 }

@@ -1,6 +1,6 @@
 // The misses that README.md warns of. They follow from rules that the owner has chosen, which
 // NOTES.md lists.
-import idle { Pause, Scheduler, Task }
+import idle { Pause, Scheduler, Task, too_long }
 import ../simulation { Run, compare }
 
 fn misses(run: Run) -> List<Int> { run.score.tallies.map(tally => tally.missed) }
@@ -62,4 +62,32 @@ test "a job that ends early can lead to a miss that the simulation doesn't show"
   expect scheduler.decide(10) is :run(job) and job.task == 0
   scheduler.finish()
   expect scheduler.decide(11) is :run(late) and late.task == 2 and 11 + late.cost > late.deadline
+}
+
+// The check leaves a room of 56, but has to end by its own following release, which leaves 16.
+test "an ordinary task can starve with no warning" {
+  check = Task { name: "check", period: 10, cost: 2, deadline: 50, critical: true }
+  log = Task { name: "log", period: 100, cost: 17 }
+  expect too_long([check, log]) == []
+  expect misses(compare([check, log], 1000).lookahead) == [0, 10]
+  expect misses(compare([check, Task { ..log, cost: 16 }], 1000).lookahead) == [0, 0]
+  expect misses(compare([Task { ..check, critical: false }, log], 1000).lookahead) == [0, 0]
+}
+
+// The log fits by the check's cut-off, but not by its release.
+test "a task that starves can starve another, which would have fitted" {
+  check = Task { name: "check", period: 20, cost: 2, deadline: 6, critical: true }
+  log = Task { name: "log", period: 200, cost: 19 }
+  billing = Task { name: "billing", period: 100, cost: 23 }
+  expect misses(compare([check, log], 1000).lookahead) == [0, 0]
+  expect misses(compare([check, log, billing], 1000).lookahead) == [0, 5, 10]
+}
+
+// Billing ends at 4, in time for the beep, but the check then goes first.
+test "the lookahead for an ordinary job doesn't see the critical work that will come first" {
+  check = Task { name: "check", period: 50, cost: 3, offset: 1, critical: true }
+  billing = Task { name: "billing", period: 100, cost: 4 }
+  beep = Task { name: "beep", period: 100, cost: 1, deadline: 3, offset: 2 }
+  expect misses(compare([check, billing, beep], 100).lookahead) == [0, 0, 1]
+  expect misses(compare([check, Task { ..billing, offset: 5 }, beep], 100).lookahead) == [0, 0, 0]
 }

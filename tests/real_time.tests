@@ -6,7 +6,7 @@ import random
 const tenths = 10
 
 // A task that is released once. It `takes` that many tenths, and its other times are in ticks.
-data Work { takes: Int, release: Int, due: Int }
+data Work { takes: Int, release: Int, due: Int, critical: Bool = false }
 
 data Finished { job: Job, at: Int }
 
@@ -22,6 +22,7 @@ fn run_in_real_time(works: [Work]) -> List<Finished> {
     cost: advised_cost(work.takes),
     deadline: work.due - work.release,
     offset: work.release,
+    critical: work.critical,
   }))
 
   var real_time = 0, finished = List<Finished>()
@@ -51,22 +52,38 @@ test "a job that is ready late in a tick doesn't make the check late" {
   expect finished.map(one => one.job.task) == [0, 2, 1]
 }
 
+fn random_works(edit rng: random.Rng) -> List<Work> {
+  List.filled_by(rng.between(2, 5), _ => {
+    takes = rng.between(1, 14 * tenths)
+    release = rng.below(25)
+    Work { takes, release, due: release + takes / tenths + rng.between(1, 25) }
+  })
+}
+
 // With one job for each task, the lookahead sees everything that will happen.
 test "in real time, no job is late after waiting for a less urgent one" (seed: u32) {
   var rng = random.new(seed)
   for _ in 0..50 {
-    works = List.filled_by(rng.between(2, 5), _ => {
-      takes = rng.between(1, 14 * tenths)
-      release = rng.below(25)
-      Work { takes, release, due: release + takes / tenths + rng.between(1, 25) }
-    })
-
-    finished = run_in_real_time(works)
+    finished = run_in_real_time(random_works(edit rng))
     for index, one in finished {
       blockers = finished[..index].filter(
         other => other.job.deadline > one.job.deadline and other.at > one.job.release * tenths
       )
       expect not one.is_late() or blockers.is_empty()
+    }
+  }
+}
+
+test "in real time, no critical job is late after waiting for an ordinary one" (seed: u32) {
+  var rng = random.new(seed)
+  for _ in 0..50 {
+    works = random_works(edit rng).map(work => Work { ..work, critical: rng.below(2) == 0 })
+    finished = run_in_real_time(works)
+    for index, one in finished {
+      blockers = finished[..index].filter(
+        other => not works[other.job.task].critical and other.at > one.job.release * tenths
+      )
+      if works[one.job.task].critical { expect not one.is_late() or blockers.is_empty() }
     }
   }
 }
