@@ -87,16 +87,29 @@ pub type Scheduler {
   pub readonly order: List<Job>,
   pub readonly critical_count: Size,
   pub readonly running: Job?,
+  // Which tasks are critical. Only proofs have this, so it takes no time or memory.
+  internal readonly marks: ProofOnly<List<Bool>>,
 }
-  claim @order.size == @periods.size > 0
+  claim @order.size == @marks.size == @periods.size
+  claim @order.size > 0
   claim @critical_count <= @order.size
   claim rules.has_one_job_for_each_task(@order)
-  claim rules.is_in_order(@order)
+  claim every at, job in @order { @marks[job.task] == (at < @critical_count) }
+  claim rules.is_in_order(@order[..@critical_count])
+  claim rules.is_in_order(@order[@critical_count..])
   claim every job in @order { 1 <= job.deadline - job.release <= max_ticks }
   // No call interrupts a started job, and that includes any call that's added later.
   claim every pub method except [finish] {
     if old @running is not none { identical(self, old self) }
   }
+
+internal spec fn Scheduler.queue(self) -> rules.Queue {
+  rules.Queue {
+    critical: @order[..@critical_count],
+    ordinary: @order[@critical_count..],
+    periods: @periods,
+  }
+}
 
 // This is the scheduler's only call that allocates.
 pub fn Scheduler.new(tasks: [Task]) -> Scheduler fails NoTasks {
@@ -106,18 +119,28 @@ pub fn Scheduler.new(tasks: [Task]) -> Scheduler fails NoTasks {
   claim if succeeds {
     result.running is none
       and result.periods == tasks.map(task => task.period)
+      and result.marks == tasks.map(task => task.critical)
       and every job in result.order { rules.is_first_job(job, tasks[job.task]) }
   }
 
   if tasks.is_empty() { fail NoTasks {} }
   var order = List.filled_by(tasks.size, index => first_job(tasks[index], index))
+  prove order.map(job => rules.is_marked(job, tasks)) == tasks.map(task => task.critical)
+  prove order.count(job => rules.is_marked(job, tasks)) == tasks.count(task => task.critical)
   order.sort_with((a, b) => {
     critical = tasks[a.task].critical
     if critical == tasks[b.task].critical { goes_before(a, b) } else { critical }
   })
 
-  critical_count = tasks.count(task => task.critical)
-  Scheduler { periods: tasks.map(task => task.period), order, critical_count, running: none }
+  prove order.count(job => rules.is_marked(job, tasks)) == tasks.count(task => task.critical)
+  proof rules.critical_end_at_count(order, tasks)
+  Scheduler {
+    periods: tasks.map(task => task.period),
+    order,
+    critical_count: tasks.count(task => task.critical),
+    running: none,
+    marks: proof_only(tasks.map(task => task.critical)),
+  }
 }
 
 // Starts the most urgent job that is ready, unless that would make a more urgent one late. An
@@ -132,48 +155,41 @@ pub fn Scheduler.decide(edit self, now: Time) -> Decision {
   claim if old @running is some(job) { result == :busy(job) } else { result is not :busy(_) }
   claim if result is :run(job) { @running == job } else { identical(self, old self) }
 
+  spec queue = (old self).queue()
+
   // Jobs start in turn, and none is early, repeated or skipped.
-  claim @periods == old @periods
+  claim @periods == old @periods and @marks == old @marks
   claim if result is :run(job) {
-    rules.is_most_urgent_ready(job, old @order, now)
+    rules.is_candidate(job, queue, now)
       and rules.moves_on(old @order, @order, job, @periods[job.task])
   }
 
   // A job never starts if the lookahead shows that it would make a more urgent one late.
-  claim if result is :run(job) { rules.is_safe_start(old @order, job, now) }
   claim if result is :run(job) {
-    every other in old @order { not rules.shuts_out(job, now, other) }
+    rules.is_safe_start(rules.lookahead_for(job, queue, now), job, now)
   }
 
-  // The latest safe start is exact, and the protected job is the first that a later one would harm.
-  claim if result is :pause(pause) {
-    every start: Int {
-      rules.is_safe_start(@order, pause.held, start) == (start <= pause.latest_safe_start)
+  claim if result is :run(job) {
+    every other in old @order {
+      if other.release > now { not rules.shuts_out(job, now, other, queue) }
     }
+  } by {
+    if result is :run(job) { rules.shuts_out_none(job, queue, now) }
   }
 
-  claim if result is :pause(pause) {
-    rules.is_first_harmed(pause.protects, @order, pause.latest_safe_start + 1 + pause.held.cost)
+  // A job that goes ahead of a more urgent ready one is over by the next critical job's release.
+  claim if result is :run(job) {
+    rules.is_most_urgent_ready(job, rules.contenders(queue, now), now)
+      or (queue.critical.size > 0 and rules.is_by_every_release(now + job.cost, queue.critical))
   }
 
-  // A pause names an upcoming job that is more urgent, and ends by the release of every such job.
+  // There's a pause only if the lookahead holds the candidate, or there's no candidate.
   claim if result is :pause(pause) {
-    rules.is_most_urgent_ready(pause.held, @order, now)
-      and @order.has(pause.protects)
-      and pause.protects.deadline < pause.held.deadline
-      and pause.latest_safe_start < now < pause.until <= pause.protects.release
-      and @order.all(job => job.deadline >= pause.held.deadline or pause.until <= job.release)
+    rules.is_lookahead_pause(pause, queue, now) or rules.is_cut_off_pause(pause, queue, now)
   }
 
-  // There's a pause only if the held job would still be running when more urgent work is released,
-  // which is when the pause ends, and the lookahead then shows the protected job late.
-  claim if result is :pause(pause) {
-    pause.until < now + pause.held.cost
-      and @order.any(job => job.release == pause.until and job.deadline < pause.held.deadline)
-      and any k in 0..@order.size {
-        @order[k] == pause.protects
-          and rules.finish_time(@order[..k + 1], now + pause.held.cost) > pause.protects.deadline
-      }
+  claim if result is :pause(pause) { rules.ends_in_time(pause, queue, now) } by {
+    if result is :pause(pause) { rules.pause_ends_in_time(pause, queue, now) }
   }
 
   claim if result is :sleep(until) { until > now and rules.is_next_release(until, @order) }
@@ -185,25 +201,52 @@ pub fn Scheduler.decide(edit self, now: Time) -> Decision {
   var critical = Lookahead(now), next = 0, second_release = Int.max_value()
   for at in 0..@critical_count {
     invariant critical.now == now and critical.jobs == @order[..at]
-    invariant at == 0 or @order.get(critical.tightest) == rules.tightest(critical.jobs, now)
+    invariant critical.names_tightest_in(@order)
+    invariant rules.are_first_two(@order[..at], next, second_release)
 
     job = @order[at]
-    if job.release <= now { return @start_or_hold(at, critical, now) }
+    if job.release <= now {
+      proof rules.passed_are_more_urgent(queue.critical, at, now)
+      proof filter_all(@order[..at], other => other.release > now)
+      return @start_or_hold(at, critical, now)
+    }
+
     if job.release < critical.next_release { next = at }
     second_release = min(second_release, max(job.release, critical.next_release))
     critical.add(job, at)
   }
 
   cut_off = if @critical_count == 0 { Int.max_value() } else { @cut_off(next, second_release) }
+  prove not rules.has_ready(queue.critical, now)
+  prove @critical_count == 0 or rules.is_next_critical(@order[next], queue)
+  prove every time: Int { rules.is_by_cut_off(time, queue) == (time <= cut_off) }
+  prove every time: Int {
+    rules.is_by_every_release(time, queue.critical) == (time <= critical.next_release)
+  }
 
   // `held` is where the most urgent ready job is, if that would end after the cut-off. It has to
   // wait for the next critical job anyway, so a job that is over by that release doesn't delay it.
   var ordinary = Lookahead(now), held: Size? = none, ends_by = cut_off
   for at in @critical_count..@order.size {
+    invariant ordinary.now == now
+    invariant ordinary.jobs == rules.upcoming(@order[@critical_count..at], now)
+    invariant ordinary.names_tightest_in(@order)
+    invariant every k in @critical_count..at { not rules.fits(@order[k], queue, now) }
+    invariant if held is some(first) {
+      @critical_count <= first < at
+        and rules.is_most_urgent_ready(@order[first], queue.ordinary, now)
+        and ends_by == critical.next_release
+    } else {
+      ends_by == cut_off and every k in @critical_count..at { @order[k].release > now }
+    }
+
     job = @order[at]
     if job.release > now {
       ordinary.add(job, at)
     } else if now + job.cost <= ends_by {
+      proof rules.passed_are_more_urgent(queue.ordinary, at - @critical_count, now)
+      prove queue.ordinary[..at - @critical_count] == @order[@critical_count..at]
+      prove rules.fits(job, queue, now)
       return @start_or_hold(at, ordinary, now, critical.next_release)
     } else if held is none {
       (held, ends_by) = (at, critical.next_release)
@@ -231,9 +274,42 @@ inline fn Scheduler.start_or_hold(
   now: Time,
   pause_ends_by: Int = Int.max_value(),
 ) -> Decision {
+  spec queue = (old self).queue()
+  spec candidate = (old @order)[at]
+
+  proved require at < @order.size, rules.is_candidate(@order[at], @queue(), now)
+  proved require lookahead.now == now, lookahead.names_tightest_in(@order)
+  proved require lookahead.jobs == rules.lookahead_for(@order[at], @queue(), now)
+  proved require pause_ends_by
+    == if rules.has_ready(@queue().critical, now) {
+      Int.max_value()
+    } else {
+      rules.first_release(@queue().critical)
+    }
+
+  claim @periods == old @periods and @marks == old @marks
+  claim match result {
+    :run(job) => job == candidate
+      and @running == job
+      and rules.is_safe_start(lookahead.jobs, job, now)
+      and rules.moves_on(old @order, @order, job, @periods[job.task])
+    :pause(pause) => identical(self, old self) and rules.is_lookahead_pause(pause, queue, now)
+    else => false
+  }
+
   held = @order[at]
+  prove every start: Int {
+    rules.is_safe_start(lookahead.jobs, held, start)
+      == (lookahead.jobs.is_empty() or start + held.cost <= lookahead.needed_by)
+  } by {
+    if lookahead.jobs.size > 0 {
+      rules.soonest_need_is_exact(lookahead.jobs, now, held, start)
+    }
+  }
+
   latest_safe_start = lookahead.needed_by - held.cost
   if now <= latest_safe_start { return :run(@start(at)) }
+  proof rules.tightest_is_harmed(lookahead.jobs, now, @order[lookahead.tightest], now + held.cost)
   until = min(lookahead.next_release, pause_ends_by)
   :pause(Pause { held, latest_safe_start, protects: @order[lookahead.tightest], until })
 }
@@ -246,9 +322,9 @@ internal fn Scheduler.decide_always_busy(edit self, now: Time) -> Decision {
   // It keeps the same rules as `decide`, so that only the pauses set the two apart.
   claim if old @running is some(job) { result == :busy(job) } else { result is not :busy(_) }
   claim if result is :run(job) { @running == job } else { identical(self, old self) }
-  claim @periods == old @periods
+  claim @periods == old @periods and @marks == old @marks
   claim if result is :run(job) {
-    rules.is_most_urgent_ready(job, old @order, now)
+    rules.is_most_urgent_ready(job, rules.contenders((old self).queue(), now), now)
       and rules.moves_on(old @order, @order, job, @periods[job.task])
   }
 
@@ -274,6 +350,7 @@ pub fn Scheduler.finish(edit self) {
   require @running is not none
   claim never allocates
   claim @running is none and @order == old @order and @periods == old @periods
+  claim @critical_count == old @critical_count and @marks == old @marks
 
   @running = none
 }

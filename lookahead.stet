@@ -25,6 +25,10 @@ internal type Lookahead {
   claim rules.total_cost(@jobs) <= rules.finish_time(@jobs, @now)
   claim @needed_by == rules.soonest_need(@jobs, @now)
 
+internal spec fn Lookahead.names_tightest_in(self, order: [Job]) -> Bool {
+  @jobs.is_empty() or (@tightest < order.size and rules.tightest(@jobs, @now) == order[@tightest])
+}
+
 internal fn Lookahead.new(now: Time) -> Lookahead { Lookahead { end: now, now: proof_only(now) } }
 
 // Plays a job that is less urgent than those before it, and is at `at` in the scheduler's order.

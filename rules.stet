@@ -1,7 +1,11 @@
 // The terms that the scheduler's claims are written in. None of this is compiled, and it calls none
 // of the code that it judges.
-import ./idle { Job, Task, TooLong }
+import ./idle { Job, Pause, Span, Task, TooLong }
 
+// Each task's first job that hasn't started, by kind and then by urgency, and each task's period.
+pub spec data Queue { critical: List<Job>, ordinary: List<Job>, periods: List<Span> }
+
+// This is the order of urgency within a kind.
 pub spec fn is_ahead_of(a: Job, b: Job) -> Bool {
   if a.deadline != b.deadline { return a.deadline < b.deadline }
   if a.release != b.release { a.release < b.release } else { a.task < b.task }
@@ -30,6 +34,65 @@ pub spec fn is_most_urgent_ready(job: Job, jobs: [Job], now: Int) -> Bool {
   jobs.has(job) and job.release <= now and every other in jobs {
     if other.release <= now { not is_ahead_of(other, job) }
   }
+}
+
+pub spec fn has_ready(jobs: [Job], now: Int) -> Bool { jobs.any(job => job.release <= now) }
+
+pub spec fn upcoming(jobs: [Job], now: Int) -> [Job] { jobs.filter(job => job.release > now) }
+
+// While a critical job is ready, the critical tasks are treated as if they were alone.
+pub spec fn contenders(queue: Queue, now: Int) -> [Job] {
+  if has_ready(queue.critical, now) { queue.critical } else { queue.ordinary }
+}
+
+pub spec fn is_more_urgent(a: Job, b: Job, queue: Queue) -> Bool {
+  is_critical = queue.critical.has(a)
+  if is_critical == queue.critical.has(b) { a.deadline < b.deadline } else { is_critical }
+}
+
+pub spec fn is_next_critical(job: Job, queue: Queue) -> Bool {
+  queue.critical.has(job) and every other in queue.critical {
+    job.release < other.release or (job.release == other.release and not is_ahead_of(other, job))
+  }
+}
+
+// If this critical job starts at `start`, it ends by its deadline, by its task's following release
+// and by every other critical task's next release.
+pub spec fn can_wait_until(start: Int, job: Job, queue: Queue) -> Bool {
+  period = queue.periods.get(job.task) else return false
+  end = start + job.cost
+  end <= job.deadline
+    and end <= job.release + period
+    and every other in queue.critical { other == job or end <= other.release }
+}
+
+// If the processor is taken until `time`, each critical job either doesn't wait or can wait. Only
+// the next one ever can, so this is true up to that job's cut-off.
+pub spec fn is_by_cut_off(time: Int, queue: Queue) -> Bool {
+  every job in queue.critical { time <= job.release or can_wait_until(time, job, queue) }
+}
+
+pub spec fn is_by_every_release(time: Int, jobs: [Job]) -> Bool {
+  every job in jobs { time <= job.release }
+}
+
+// This ordinary job is ready, and would end soon enough for the critical ones.
+pub spec fn fits(job: Job, queue: Queue, now: Int) -> Bool {
+  if is_most_urgent_ready(job, queue.ordinary, now) { return is_by_cut_off(now + job.cost, queue) }
+  job.release <= now and is_by_every_release(now + job.cost, queue.critical)
+}
+
+// The one job that may start now, if the lookahead allows it.
+pub spec fn is_candidate(job: Job, queue: Queue, now: Int) -> Bool {
+  if has_ready(queue.critical, now) { return is_most_urgent_ready(job, queue.critical, now) }
+  queue.ordinary.has(job) and fits(job, queue, now) and every other in queue.ordinary {
+    if is_ahead_of(other, job) { not fits(other, queue, now) }
+  }
+}
+
+// The upcoming jobs of the candidate's own kind that are more urgent than it.
+pub spec fn lookahead_for(candidate: Job, queue: Queue, now: Int) -> [Job] {
+  contenders(queue, now).filter(job => job.release > now and job.deadline < candidate.deadline)
 }
 
 pub spec fn is_next_release(time: Int, jobs: [Job]) -> Bool {
@@ -65,11 +128,9 @@ pub spec fn is_unharmed(jobs: [Job], free_at: Int) -> Bool {
   finish_time(jobs, free_at) <= last.deadline or every job in jobs { free_at <= job.release }
 }
 
-// Starting `job` at `start` harms none of the more urgent jobs in `order`.
-pub spec fn is_safe_start(order: [Job], job: Job, start: Int) -> Bool {
-  every k, other in order {
-    if other.deadline < job.deadline { is_unharmed(order[..k + 1], start + job.cost) }
-  }
+// Starting `job` at `start` harms none of the jobs in its lookahead.
+pub spec fn is_safe_start(lookahead: [Job], job: Job, start: Int) -> Bool {
+  every k in 0..lookahead.size { is_unharmed(lookahead[..k + 1], start + job.cost) }
 }
 
 // Of the jobs that are harmed if the processor is taken until `free_at`, `job` is the most urgent.
@@ -81,11 +142,61 @@ pub spec fn is_first_harmed(job: Job, order: [Job], free_at: Int) -> Bool {
   }
 }
 
+// With the processor taken until `free_at`, the lookahead shows `job` late.
+pub spec fn is_shown_late(job: Job, lookahead: [Job], free_at: Int) -> Bool {
+  any k in 0..lookahead.size {
+    lookahead[k] == job and finish_time(lookahead[..k + 1], free_at) > job.deadline
+  }
+}
+
+// The lookahead holds the candidate. The latest safe start is exact, and the protected job is the
+// first that a later one would harm.
+pub spec fn is_lookahead_pause(pause: Pause, queue: Queue, now: Int) -> Bool {
+  held = pause.held
+  lookahead = lookahead_for(held, queue, now)
+  more_urgent = if has_ready(queue.critical, now) { lookahead } else { queue.critical + lookahead }
+  is_candidate(held, queue, now)
+    and not is_safe_start(lookahead, held, now)
+    and is_shown_late(pause.protects, lookahead, now + held.cost)
+    and is_first_harmed(pause.protects, lookahead, pause.latest_safe_start + 1 + held.cost)
+    and is_next_release(pause.until, more_urgent)
+    and every start: Int {
+      is_safe_start(lookahead, held, start) == (start <= pause.latest_safe_start)
+    }
+}
+
+// Ordinary jobs are ready, but none fits. The latest safe start is exact here too.
+pub spec fn is_cut_off_pause(pause: Pause, queue: Queue, now: Int) -> Bool {
+  not has_ready(queue.critical, now)
+    and queue.ordinary.all(job => not fits(job, queue, now))
+    and is_most_urgent_ready(pause.held, queue.ordinary, now)
+    and is_next_critical(pause.protects, queue)
+    and is_next_release(pause.until, queue.critical + upcoming(queue.ordinary, now))
+    and every start: Int {
+      is_by_cut_off(start + pause.held.cost, queue) == (start <= pause.latest_safe_start)
+    }
+}
+
+// Whatever a pause is for, it names a more urgent job, and ends by the release of every such job
+// that is upcoming. The held job would still have been running then.
+pub spec fn ends_in_time(pause: Pause, queue: Queue, now: Int) -> Bool {
+  jobs = queue.critical + queue.ordinary
+  jobs.has(pause.protects)
+    and is_more_urgent(pause.protects, pause.held, queue)
+    and pause.latest_safe_start < now < pause.until <= pause.protects.release
+    and any job in jobs {
+      now < job.release < now + pause.held.cost and is_more_urgent(job, pause.held, queue)
+    }
+    and every job in jobs {
+      if job.release > now and is_more_urgent(job, pause.held, queue) { pause.until <= job.release }
+    }
+}
+
 // `other` is more urgent, has to wait for `job`, and is then late even if it goes next. This
 // doesn't depend on how the lookahead works.
-pub spec fn shuts_out(job: Job, start: Int, other: Job) -> Bool {
+pub spec fn shuts_out(job: Job, start: Int, other: Job, queue: Queue) -> Bool {
   end = start + job.cost
-  other.deadline < job.deadline and other.release < end and end + other.cost > other.deadline
+  is_more_urgent(other, job, queue) and other.release < end and end + other.cost > other.deadline
 }
 
 // The first job ends no sooner than its release plus its cost, and the second has to start by its
@@ -161,4 +272,131 @@ pub spec fn tightest(jobs: [Job], now: Int) -> Job? {
   last = jobs.last() else return none
   earlier = jobs[..jobs.size - 1]
   if needed_by(jobs, now) < soonest_need(earlier, now) { last } else { tightest(earlier, now) }
+}
+
+pub proof fn soonest_need_is_exact(jobs: [Job], now: Int, job: Job, start: Int) {
+  require jobs.size > 0, every other in jobs { now < other.release }
+  claim is_safe_start(jobs, job, start) == (start + job.cost <= soonest_need(jobs, now))
+
+  needed_by_is_exact(jobs, now, start + job.cost)
+  earlier = jobs[..jobs.size - 1]
+  prove every k in 0..earlier.size { earlier[..k + 1] == jobs[..k + 1] }
+  if jobs.size > 1 { soonest_need_is_exact(earlier, now, job, start) }
+}
+
+// Returns the position of the tightest job.
+spec fn tightest_at(jobs: [Job], now: Int) -> Int {
+  if jobs.size <= 1 { return 0 }
+  earlier = jobs[..jobs.size - 1]
+  if needed_by(jobs, now) < soonest_need(earlier, now) {
+    earlier.size
+  } else {
+    tightest_at(earlier, now)
+  }
+}
+
+proof fn tightest_is_first(jobs: [Job], now: Int) {
+  require jobs.size > 0
+
+  spec at = tightest_at(jobs, now)
+  claim 0 <= at < jobs.size and tightest(jobs, now) == jobs[at]
+  claim soonest_need(jobs, now) == needed_by(jobs[..at + 1], now)
+  claim every k in 0..jobs.size { soonest_need(jobs, now) <= needed_by(jobs[..k + 1], now) }
+  claim every k in 0..at { soonest_need(jobs, now) < needed_by(jobs[..k + 1], now) }
+
+  earlier = jobs[..jobs.size - 1]
+  prove every k in 0..earlier.size { earlier[..k + 1] == jobs[..k + 1] }
+  if jobs.size > 1 { tightest_is_first(earlier, now) }
+}
+
+pub proof fn tightest_is_harmed(jobs: [Job], now: Int, job: Job, free_at: Int) {
+  require jobs.size > 0, every other in jobs { now < other.release }
+  require tightest(jobs, now) == job, free_at > soonest_need(jobs, now)
+  claim is_first_harmed(job, jobs, soonest_need(jobs, now) + 1)
+  claim is_shown_late(job, jobs, free_at)
+  claim soonest_need(jobs, now) >= first_release(jobs)
+
+  tightest_is_first(jobs, now)
+  at = tightest_at(jobs, now)
+  time = soonest_need(jobs, now)
+  needed_by_is_exact(jobs[..at + 1], now, time + 1)
+  needed_by_is_exact(jobs[..at + 1], now, free_at)
+  prove every k in 0..at { is_unharmed(jobs[..k + 1], time + 1) } by {
+    needed_by_is_exact(jobs[..k + 1], now, time + 1)
+  }
+}
+
+// In a kind's order, the upcoming jobs ahead of a ready one are just those with earlier deadlines.
+pub proof fn passed_are_more_urgent(jobs: [Job], at: Int, now: Int) {
+  require is_in_order(jobs), 0 <= at < jobs.size, jobs[at].release <= now
+  claim upcoming(jobs[..at], now)
+    == jobs.filter(job => job.release > now and job.deadline < jobs[at].deadline)
+
+  deadline = jobs[at].deadline
+  filter_join(jobs[..at], jobs[at..], job => job.release > now and job.deadline < deadline)
+  filter_none(jobs[at..], job => job.release > now and job.deadline < deadline)
+  filter_same(
+    jobs[..at],
+    job => job.release > now,
+    job => job.release > now and job.deadline < deadline,
+  )
+}
+
+// The job at `next` is the first of those that are released first, and `second` is the first
+// release of any other.
+pub spec fn are_first_two(jobs: [Job], next: Int, second: Int) -> Bool {
+  first = jobs.get(next) else return jobs.is_empty() and second == Int.max_value()
+  first.release <= second
+    and (every k in 0..next { first.release < jobs[k].release })
+    and (every k, job in jobs { k == next or second <= job.release })
+    and (second == Int.max_value() or any k, job in jobs { k != next and second == job.release })
+}
+
+pub spec fn is_marked(job: Job, tasks: [Task]) -> Bool { tasks.get(job.task)?.critical else false }
+
+// If the critical jobs come first, their count is where they end.
+pub proof fn critical_end_at_count(jobs: [Job], tasks: [Task]) {
+  require every j in 0..jobs.size {
+    every i in 0..j { is_marked(jobs[i], tasks) or not is_marked(jobs[j], tasks) }
+  }
+
+  claim every at, job in jobs {
+    is_marked(job, tasks) == (at < jobs.count(one => is_marked(one, tasks)))
+  }
+
+  if jobs.size > 0 { critical_end_at_count(jobs[..jobs.size - 1], tasks) }
+}
+
+pub spec fn has_no_job_twice(queue: Queue) -> Bool {
+  every job in queue.ordinary { not queue.critical.has(job) }
+}
+
+pub proof fn shuts_out_none(job: Job, queue: Queue, now: Int) {
+  require has_no_job_twice(queue), is_candidate(job, queue, now)
+  require is_safe_start(lookahead_for(job, queue, now), job, now)
+  claim every other in queue.critical + queue.ordinary {
+    if other.release > now { not shuts_out(job, now, other, queue) }
+  }
+
+  lookahead = lookahead_for(job, queue, now)
+  prove every k, other in lookahead { not shuts_out(job, now, other, queue) } by {
+    prove is_unharmed(lookahead[..k + 1], now + job.cost)
+  }
+}
+
+pub proof fn pause_ends_in_time(pause: Pause, queue: Queue, now: Int) {
+  require has_no_job_twice(queue), 0 <= now <= Int.max_value()
+  require is_lookahead_pause(pause, queue, now) or is_cut_off_pause(pause, queue, now)
+  claim ends_in_time(pause, queue, now)
+
+  if is_lookahead_pause(pause, queue, now) {
+    lookahead = lookahead_for(pause.held, queue, now)
+    prove lookahead.has(pause.protects)
+    prove any job in lookahead { job.release < now + pause.held.cost }
+    prove ends_in_time(pause, queue, now)
+  } else {
+    prove not is_by_cut_off(now + pause.held.cost, queue)
+    prove pause.protects.release < now + pause.held.cost
+    prove ends_in_time(pause, queue, now)
+  }
 }

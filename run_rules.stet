@@ -1,7 +1,7 @@
 // The terms that the simulation's claims are written in. They judge a run by its tasks and its
 // events alone. None of this is compiled, and it calls none of the code that it judges.
 import ./idle { Job, Pause, Task }
-import ./rules
+import ./rules { Queue }
 import ./simulation { Event, Policy, Score }
 
 pub spec fn jobs_started(events: [Event], task: Int) -> Int {
@@ -16,12 +16,16 @@ pub spec fn is_next_job(job: Job, tasks: [Task], events: [Event]) -> Bool {
     and job.cost == task.cost
 }
 
-// `order` has each task's next job, by urgency. There's only one such list.
-pub spec fn is_order_after(order: [Job], tasks: [Task], events: [Event]) -> Bool {
-  order.size == tasks.size
-    and rules.has_one_job_for_each_task(order)
-    and rules.is_in_order(order)
-    and every job in order { is_next_job(job, tasks, events) }
+// `queue` has each task's next job, by kind and urgency. There's only one such queue.
+pub spec fn is_queue_after(queue: Queue, tasks: [Task], events: [Event]) -> Bool {
+  jobs = queue.critical + queue.ordinary
+  jobs.size == tasks.size
+    and queue.periods == tasks.map(task => task.period)
+    and rules.has_one_job_for_each_task(jobs)
+    and rules.is_in_order(queue.critical)
+    and rules.is_in_order(queue.ordinary)
+    and queue.critical.all(job => is_next_job(job, tasks, events) and tasks[job.task].critical)
+    and queue.ordinary.all(job => is_next_job(job, tasks, events) and not tasks[job.task].critical)
 }
 
 pub spec fn start_of(event: Event) -> Int {
@@ -39,34 +43,36 @@ pub spec fn end_of(events: [Event]) -> Int {
 }
 
 // From the end of these events until `time`, no job is ready. So no pause has been left out.
-pub spec fn hides_no_pause(order: [Job], events: [Event], time: Int) -> Bool {
-  time <= end_of(events) or every job in order { time <= job.release }
+pub spec fn hides_no_pause(queue: Queue, events: [Event], time: Int) -> Bool {
+  time <= end_of(events) or rules.is_by_every_release(time, queue.critical + queue.ordinary)
 }
 
-pub spec fn is_right_pause(pause: Pause, order: [Job], start: Int) -> Bool {
-  rules.is_most_urgent_ready(pause.held, order, start)
-    and pause.latest_safe_start < start < pause.until <= pause.protects.release
-    and rules.is_safe_start(order, pause.held, pause.latest_safe_start)
-    and not rules.is_safe_start(order, pause.held, start)
-    and rules.is_first_harmed(pause.protects, order, pause.latest_safe_start + 1 + pause.held.cost)
-    and pause.protects.deadline < pause.held.deadline
-    and order.any(job => job.deadline < pause.held.deadline and pause.until == job.release)
-    and order.all(job => job.deadline >= pause.held.deadline or pause.until <= job.release)
+pub spec fn is_right_start(job: Job, policy: Policy, queue: Queue, start: Int) -> Bool {
+  match policy {
+    :lookahead => rules.is_candidate(job, queue, start)
+      and rules.is_safe_start(rules.lookahead_for(job, queue, start), job, start)
+    :always_busy => rules.is_most_urgent_ready(job, rules.contenders(queue, start), start)
+  }
 }
 
-pub spec fn is_decided_by(event: Event, policy: Policy, order: [Job]) -> Bool {
+pub spec fn is_right_pause(pause: Pause, queue: Queue, start: Int) -> Bool {
+  rules.ends_in_time(pause, queue, start)
+    and (rules.is_lookahead_pause(pause, queue, start)
+      or rules.is_cut_off_pause(pause, queue, start))
+}
+
+pub spec fn is_decided_by(event: Event, policy: Policy, queue: Queue) -> Bool {
   match event {
-    :ran(start, job) => rules.is_most_urgent_ready(job, order, start)
-      and (policy == :always_busy or rules.is_safe_start(order, job, start))
-    :paused(start, pause) => policy == :lookahead and is_right_pause(pause, order, start)
+    :ran(start, job) => is_right_start(job, policy, queue, start)
+    :paused(start, pause) => policy == :lookahead and is_right_pause(pause, queue, start)
   }
 }
 
 pub spec fn may_follow(event: Event, earlier: [Event], tasks: [Task], policy: Policy) -> Bool {
-  start_of(event) >= end_of(earlier) and any order: List<Job> {
-    is_order_after(order, tasks, earlier)
-      and hides_no_pause(order, earlier, start_of(event))
-      and is_decided_by(event, policy, order)
+  start_of(event) >= end_of(earlier) and any queue: Queue {
+    is_queue_after(queue, tasks, earlier)
+      and hides_no_pause(queue, earlier, start_of(event))
+      and is_decided_by(event, policy, queue)
   }
 }
 
@@ -92,8 +98,8 @@ pub spec fn is_timeline(events: [Event], tasks: [Task], policy: Policy, end: Int
 
 // The timeline also leaves nothing out at its end.
 pub spec fn is_whole_run(events: [Event], tasks: [Task], policy: Policy, end: Int) -> Bool {
-  is_timeline(events, tasks, policy, end) and any order: List<Job> {
-    is_order_after(order, tasks, events) and hides_no_pause(order, events, end)
+  is_timeline(events, tasks, policy, end) and any queue: Queue {
+    is_queue_after(queue, tasks, events) and hides_no_pause(queue, events, end)
   }
 }
 

@@ -111,10 +111,11 @@ type Simulation {
   claim every count in @on_time { 0 <= count <= @now }
   // The scheduler and the clock are where the events have left them.
   claim @scheduler.periods == @tasks.map(task => task.period)
-  claim run_rules.is_order_after(@scheduler.order, @tasks, @events)
+  claim @scheduler.marks == @tasks.map(task => task.critical)
+  claim run_rules.is_queue_after(@scheduler.queue(), @tasks, @events)
   claim run_rules.is_timeline(@events, @tasks, @policy, @end)
   claim @now >= run_rules.end_of(@events)
-  claim run_rules.hides_no_pause(@scheduler.order, @events, @now)
+  claim run_rules.hides_no_pause(@scheduler.queue(), @events, @now)
   // The counts agree with the events.
   claim @pauses == run_rules.pauses_in(@events)
   claim @paused_ticks == run_rules.ticks_paused(@events, @end)
