@@ -184,6 +184,15 @@ pub spec fn is_late(event: Event) -> Bool {
   event is :ran(start, job) and start + job.cost > job.deadline
 }
 
+// An event shows this task's job with this deadline finishing on time.
+pub spec fn is_on_time(events: [Event], task: Int, deadline: Int) -> Bool {
+  events.any(
+    event => event is :ran(start, job)
+      and job.task == task
+      and start + job.cost <= job.deadline == deadline
+  )
+}
+
 // The rest is only for the proof.
 
 // A task's jobs start in turn, so the first `due` that start are the ones that are judged.

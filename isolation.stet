@@ -1,0 +1,570 @@
+// The proof that ordinary tasks can't make a critical job late. None of this is compiled.
+//
+// It sets a run of all the tasks beside a run of the critical ones alone. They have the same
+// critical events in the same order. An ordinary job may put off the next of those, but only until
+// its cut-off, and the runs are then back in step by the following critical release.
+import ./idle { Job, Task }
+import ./rules { Queue }
+import ./run_rules {
+  end_of, is_on_time, is_queue_after, is_timeline, is_whole_run, jobs_started, start_of,
+}
+import ./simulation { Event }
+
+// `alone` is the critical tasks, in order, and `places` says where each one is in `tasks`.
+pub spec data Split { tasks: List<Task>, alone: List<Task>, places: List<Int> }
+
+pub spec fn is_valid(split: Split) -> Bool {
+  Split { tasks, alone, places } = split
+  places.size == alone.size
+    and (every i in 0..alone.size { tasks.get(places[i]) == alone[i] and alone[i].critical })
+    and (every j in 0..places.size {
+      every i in 0..j { places[i] < places[j] }
+    })
+    and every index, task in tasks {
+      if task.critical { places.has(index) }
+    }
+}
+
+// These are the same job, in the run alone and in the run of all the tasks.
+spec fn is_twin(lone: Job, job: Job, places: [Int]) -> Bool {
+  places.get(lone.task) == job.task
+    and (lone.release, lone.deadline, lone.cost) == (job.release, job.deadline, job.cost)
+}
+
+spec fn are_twins(lone: [Job], jobs: [Job], places: [Int]) -> Bool {
+  lone.size == jobs.size and every k in 0..jobs.size { is_twin(lone[k], jobs[k], places) }
+}
+
+spec fn have_same_starts(lone: [Event], events: [Event], places: [Int]) -> Bool {
+  every i in 0..places.size { jobs_started(lone, i) == jobs_started(events, places[i]) }
+}
+
+// There are as many jobs as tasks, with no task twice, so none is left out.
+proof fn has_job_of(queue: Queue, tasks: [Task], events: [Event], index: Int) {
+  require is_queue_after(queue, tasks, events), 0 <= index < tasks.size, tasks[index].critical
+  claim any job in queue.critical { job.task == index }
+
+  pigeonhole_in_range(queue.critical + queue.ordinary, job => job.task, 0, tasks.size)
+}
+
+spec fn is_strictly_in_order(jobs: [Job]) -> Bool {
+  every j in 0..jobs.size {
+    every i in 0..j { rules.is_ahead_of(jobs[i], jobs[j]) }
+  }
+}
+
+// The critical tasks keep their order in the list, so ties fall the same way in both runs.
+proof fn twins_line_up(lone: [Job], jobs: [Job], places: [Int]) {
+  require every j in 0..places.size {
+    every i in 0..j { places[i] < places[j] }
+  }
+
+  require is_strictly_in_order(lone), is_strictly_in_order(jobs)
+  require every one in lone {
+    any job in jobs { is_twin(one, job, places) }
+  }
+
+  require every job in jobs {
+    any one in lone { is_twin(one, job, places) }
+  }
+
+  claim are_twins(lone, jobs, places)
+
+  if lone.size > 0 and jobs.size > 0 {
+    prove is_twin(lone[lone.size - 1], jobs[jobs.size - 1], places)
+    twins_line_up(lone[..lone.size - 1], jobs[..jobs.size - 1], places)
+  }
+}
+
+proof fn queues_are_twins(
+  split: Split,
+  lone: [Event],
+  events: [Event],
+  lone_queue: Queue,
+  queue: Queue,
+) {
+  require is_valid(split), have_same_starts(lone, events, split.places)
+  require is_queue_after(lone_queue, split.alone, lone), is_queue_after(queue, split.tasks, events)
+  claim lone_queue.ordinary.is_empty()
+  claim are_twins(lone_queue.critical, queue.critical, split.places)
+
+  prove every one in lone_queue.critical {
+    any job in queue.critical { is_twin(one, job, split.places) }
+  } by {
+    has_job_of(queue, split.tasks, events, split.places[one.task])
+  }
+
+  prove every job in queue.critical {
+    any one in lone_queue.critical { is_twin(one, job, split.places) }
+  } by {
+    has_job_of(lone_queue, split.alone, lone, split.places.find(job.task) else 0)
+  }
+
+  prove every k, job in queue.critical { (queue.critical + queue.ordinary)[k] == job }
+
+  twins_line_up(lone_queue.critical, queue.critical, split.places)
+}
+
+proof fn twins_finish_together(lone: [Job], jobs: [Job], places: [Int], free_at: Int) {
+  require are_twins(lone, jobs, places)
+  claim rules.finish_time(lone, free_at) == rules.finish_time(jobs, free_at)
+  claim rules.is_unharmed(lone, free_at) == rules.is_unharmed(jobs, free_at)
+
+  if jobs.size > 0 {
+    twins_finish_together(lone[..lone.size - 1], jobs[..jobs.size - 1], places, free_at)
+  }
+}
+
+proof fn lookaheads_are_twins(lone: [Job], jobs: [Job], places: [Int], now: Int, deadline: Int) {
+  require are_twins(lone, jobs, places)
+  claim are_twins(
+    lone.filter(job => job.release > now and job.deadline < deadline),
+    jobs.filter(job => job.release > now and job.deadline < deadline),
+    places,
+  )
+
+  if jobs.size > 0 {
+    lookaheads_are_twins(lone[..lone.size - 1], jobs[..jobs.size - 1], places, now, deadline)
+  }
+}
+
+// The job that an event runs or holds.
+spec fn subject_of(event: Event) -> Job {
+  match event {
+    :ran(_, job) => job
+    :paused(_, pause) => pause.held
+  }
+}
+
+spec fn end_of_one(event: Event) -> Int {
+  match event {
+    :ran(start, job) => start + job.cost
+    :paused(_, pause) => pause.until
+  }
+}
+
+// Asked at the same time, with a critical job ready, both schedulers do the same thing.
+proof fn decide_alike(lone: Event, event: Event, lone_queue: Queue, queue: Queue, places: [Int]) {
+  require are_twins(lone_queue.critical, queue.critical, places)
+  require is_strictly_in_order(lone_queue.critical), is_strictly_in_order(queue.critical)
+  require start_of(lone) == start_of(event), rules.has_ready(queue.critical, start_of(event))
+  require run_rules.is_decided_by(lone, :lookahead, lone_queue)
+  require run_rules.is_decided_by(event, :lookahead, queue)
+  claim is_twin(subject_of(lone), subject_of(event), places)
+  claim (lone is :ran(_, _)) == (event is :ran(_, _)) and end_of_one(lone) == end_of_one(event)
+
+  now = start_of(event)
+  one = subject_of(lone)
+  job = subject_of(event)
+  prove rules.has_ready(lone_queue.critical, now)
+  prove rules.is_most_urgent_ready(one, lone_queue.critical, now)
+  prove rules.is_most_urgent_ready(job, queue.critical, now)
+  prove is_twin(one, job, places)
+
+  lone_ahead = rules.lookahead_for(one, lone_queue, now)
+  ahead = rules.lookahead_for(job, queue, now)
+  lookaheads_are_twins(lone_queue.critical, queue.critical, places, now, job.deadline)
+  prove are_twins(lone_ahead, ahead, places)
+  prove every k in 0..ahead.size {
+    rules.is_unharmed(lone_ahead[..k + 1], now + job.cost)
+      == rules.is_unharmed(ahead[..k + 1], now + job.cost)
+  } by {
+    twins_finish_together(lone_ahead[..k + 1], ahead[..k + 1], places, now + job.cost)
+  }
+
+  prove rules.is_safe_start(lone_ahead, one, now) == rules.is_safe_start(ahead, job, now)
+}
+
+// A critical job that would be over before any other is released starts at once.
+proof fn starts_at_once(event: Event, queue: Queue, job: Job) {
+  require run_rules.is_decided_by(event, :lookahead, queue)
+  require queue.critical.has(job), job.release <= start_of(event)
+  require every other in queue.critical {
+    other == job or start_of(event) + job.cost <= other.release
+  }
+
+  claim event is :ran(_, ran) and ran == job
+
+  now = start_of(event)
+  prove subject_of(event) == job
+  ahead = rules.lookahead_for(job, queue, now)
+  prove every other in ahead { now + job.cost <= other.release }
+  prove rules.is_safe_start(ahead, job, now)
+}
+
+// After the events of the run alone, this is when a critical task's next job is released.
+spec fn next_release(alone: [Task], lone: [Event], index: Int) -> Int {
+  task = alone.get(index) else return 0
+  task.offset + jobs_started(lone, index) * task.period
+}
+
+spec fn is_clear_until(time: Int, alone: [Task], lone: [Event]) -> Bool {
+  every index in 0..alone.size { time <= next_release(alone, lone, index) }
+}
+
+// This is `rules.is_by_cut_off`, in terms that no ordinary event changes.
+spec fn is_spare_until(time: Int, alone: [Task], lone: [Event]) -> Bool {
+  every index, task in alone {
+    release = next_release(alone, lone, index)
+    end = time + task.cost
+    time <= release
+      or (end <= release + min(task.deadline else task.period, task.period)
+        and every other in 0..alone.size {
+          other == index or end <= next_release(alone, lone, other)
+        })
+  }
+}
+
+proof fn cut_offs_agree(split: Split, lone: [Event], events: [Event], queue: Queue, time: Int) {
+  require is_valid(split), have_same_starts(lone, events, split.places)
+  require is_queue_after(queue, split.tasks, events)
+  claim rules.is_by_every_release(time, queue.critical) == is_clear_until(time, split.alone, lone)
+  claim rules.is_by_cut_off(time, queue) == is_spare_until(time, split.alone, lone)
+
+  prove every i in 0..split.alone.size {
+    any job in queue.critical {
+      job.task == split.places[i] and job.release == next_release(split.alone, lone, i)
+    }
+  } by {
+    has_job_of(queue, split.tasks, events, split.places[i])
+  }
+
+  prove every job in queue.critical {
+    any i in 0..split.alone.size {
+      job.task == split.places[i] and job.release == next_release(split.alone, lone, i)
+    }
+  }
+
+  prove every k, job in queue.critical { (queue.critical + queue.ordinary)[k] == job }
+}
+
+// The runs have started the same critical jobs, and the same ones were on time. Either both are
+// free at the same time, or the run alone is idle and the other is free by the cut-off.
+spec fn are_in_step(split: Split, lone: [Event], events: [Event]) -> Bool {
+  have_same_starts(lone, events, split.places)
+    and have_same_results(lone, events, split.places)
+    and (end_of(lone) == end_of(events)
+      or (is_clear_until(end_of(lone), split.alone, lone)
+        and is_spare_until(end_of(events), split.alone, lone)))
+}
+
+spec fn have_same_results(lone: [Event], events: [Event], places: [Int]) -> Bool {
+  every i in 0..places.size {
+    every deadline: Int {
+      is_on_time(lone, i, deadline) == is_on_time(events, places[i], deadline)
+    }
+  }
+}
+
+// This is `run_rules.may_follow`, with its queue named.
+spec fn follows(event: Event, earlier: [Event], tasks: [Task], queue: Queue) -> Bool {
+  start_of(event) >= end_of(earlier)
+    and is_queue_after(queue, tasks, earlier)
+    and run_rules.hides_no_pause(queue, earlier, start_of(event))
+    and run_rules.is_decided_by(event, :lookahead, queue)
+}
+
+spec fn is_critical(event: Event, tasks: [Task]) -> Bool {
+  rules.is_marked(subject_of(event), tasks)
+}
+
+proof fn critical_if_ready(event: Event, earlier: [Event], tasks: [Task], queue: Queue) {
+  require follows(event, earlier, tasks, queue)
+  claim is_critical(event, tasks) == rules.has_ready(queue.critical, start_of(event))
+  claim rules.contenders(queue, start_of(event)).has(subject_of(event))
+  claim subject_of(event).release <= start_of(event)
+}
+
+// An ordinary event is over by the cut-off, and the run alone is idle meanwhile.
+proof fn ordinary_step(split: Split, lone: [Event], events: [Event], event: Event, queue: Queue) {
+  require is_valid(split), are_in_step(split, lone, events)
+  require follows(event, events, split.tasks, queue), not is_critical(event, split.tasks)
+  claim are_in_step(split, lone, events + [event])
+
+  critical_if_ready(event, events, split.tasks, queue)
+  prove rules.is_by_cut_off(end_of_one(event), queue)
+  cut_offs_agree(split, lone, events, queue, end_of(events))
+  cut_offs_agree(split, lone, events, queue, end_of_one(event))
+  prove have_same_starts(lone, events + [event], split.places)
+  prove have_same_results(lone, events + [event], split.places)
+}
+
+// The next critical events of both runs are for the same job. They start together, unless an
+// ordinary job has made this one wait.
+proof fn critical_step(
+  split: Split,
+  lone: [Event],
+  events: [Event],
+  one: Event,
+  event: Event,
+  lone_queue: Queue,
+  queue: Queue,
+) {
+  require is_valid(split), are_in_step(split, lone, events)
+  require follows(one, lone, split.alone, lone_queue)
+  require follows(event, events, split.tasks, queue), is_critical(event, split.tasks)
+  claim are_in_step(split, lone + [one], events + [event])
+
+  queues_are_twins(split, lone, events, lone_queue, queue)
+  critical_if_ready(one, lone, split.alone, lone_queue)
+  critical_if_ready(event, events, split.tasks, queue)
+  cut_offs_agree(split, lone, events, queue, end_of(lone))
+  cut_offs_agree(split, lone, events, queue, end_of(events))
+  prove start_of(one) <= end_of(lone) or rules.is_by_every_release(start_of(one), queue.critical)
+  prove start_of(event) <= end_of(events)
+    or rules.is_by_every_release(start_of(event), queue.critical)
+  prove rules.has_ready(queue.critical, start_of(one))
+  if start_of(one) == start_of(event) {
+    decide_alike(one, event, lone_queue, queue, split.places)
+    add_twins(split, lone, events, one, event)
+  } else {
+    prove start_of(one) < start_of(event) and rules.is_by_cut_off(start_of(event), queue)
+    catch_up(one, event, lone_queue, queue, split.places)
+    add_twins(split, lone, events, one, event)
+    clear_after(split, lone, events, one, event, queue)
+  }
+}
+
+// A job that was kept waiting starts by its cut-off. It's the only one that is ready in either run.
+proof fn catch_up(lone: Event, event: Event, lone_queue: Queue, queue: Queue, places: [Int]) {
+  require are_twins(lone_queue.critical, queue.critical, places)
+  require is_strictly_in_order(lone_queue.critical), is_strictly_in_order(queue.critical)
+  require rules.has_ready(queue.critical, start_of(lone))
+  require start_of(lone) < start_of(event), rules.is_by_cut_off(start_of(event), queue)
+  require run_rules.is_decided_by(lone, :lookahead, lone_queue)
+  require run_rules.is_decided_by(event, :lookahead, queue)
+  claim is_twin(subject_of(lone), subject_of(event), places)
+  claim lone is :ran(_, _)
+    and event is :ran(start, job)
+    and queue.critical.has(job)
+    and rules.can_wait_until(start, job, queue)
+
+  if queue.critical.find_where(job => job.release <= start_of(lone)) is some(at) {
+    job = queue.critical[at]
+    prove every k, other in queue.critical {
+      k == at or start_of(event) + job.cost <= other.release
+    }
+
+    starts_at_once(event, queue, job)
+    starts_at_once(lone, lone_queue, lone_queue.critical[at])
+  }
+}
+
+proof fn add_twins(split: Split, lone: [Event], events: [Event], one: Event, event: Event) {
+  require is_valid(split), are_in_step(split, lone, events)
+  require is_twin(subject_of(one), subject_of(event), split.places)
+  require (one is :ran(_, _)) == (event is :ran(_, _))
+  require run_rules.is_late(one) == run_rules.is_late(event)
+  claim have_same_starts(lone + [one], events + [event], split.places)
+  claim have_same_results(lone + [one], events + [event], split.places)
+}
+
+// After a job that could wait, no critical job is ready sooner in one run than in the other.
+proof fn clear_after(
+  split: Split,
+  lone: [Event],
+  events: [Event],
+  one: Event,
+  event: Event,
+  queue: Queue,
+) {
+  require is_valid(split),
+    have_same_starts(lone, events, split.places),
+    is_queue_after(queue, split.tasks, events)
+  require is_twin(subject_of(one), subject_of(event), split.places)
+  require one is :ran(_, _), queue.critical.has(subject_of(event))
+  require rules.can_wait_until(start_of(event), subject_of(event), queue)
+  claim is_clear_until(start_of(event) + subject_of(event).cost, split.alone, lone + [one])
+
+  prove every i in 0..split.alone.size {
+    start_of(event) + subject_of(event).cost <= next_release(split.alone, lone + [one], i)
+  } by {
+    has_job_of(queue, split.tasks, events, split.places[i])
+    cases i == subject_of(one).task
+  }
+}
+
+proof fn follows_at(events: [Event], tasks: [Task], end: Int, at: Int) {
+  require is_timeline(events, tasks, :lookahead, end), 0 <= at < events.size
+  claim start_of(events[at]) < end
+  claim any queue: Queue { follows(events[at], events[..at], tasks, queue) }
+
+  if at < events.size - 1 { follows_at(events[..events.size - 1], tasks, end, at) }
+}
+
+// The run alone can't be over while the other still has a critical event before the end.
+proof fn lone_run_goes_on(
+  split: Split,
+  lone: [Event],
+  events: [Event],
+  event: Event,
+  queue: Queue,
+  end: Int,
+) {
+  require is_valid(split), are_in_step(split, lone, events), start_of(event) < end
+  require follows(event, events, split.tasks, queue), is_critical(event, split.tasks)
+  claim not is_whole_run(lone, split.alone, :lookahead, end)
+
+  critical_if_ready(event, events, split.tasks, queue)
+  cut_offs_agree(split, lone, events, queue, end_of(lone))
+  prove every lone_queue: Queue {
+    if is_queue_after(lone_queue, split.alone, lone) {
+      not run_rules.hides_no_pause(lone_queue, lone, end)
+    }
+  } by {
+    queues_are_twins(split, lone, events, lone_queue, queue)
+  }
+}
+
+spec fn critical_events(events: [Event], tasks: [Task]) -> Int {
+  events.count(event => is_critical(event, tasks))
+}
+
+// The induction: each critical event of the whole run is matched by one event of the run alone.
+proof fn stay_in_step(split: Split, lone: [Event], events: [Event], end: Int) {
+  require is_valid(split), is_whole_run(lone, split.alone, :lookahead, end)
+  require is_timeline(events, split.tasks, :lookahead, end)
+  decreases events.size
+
+  spec count = critical_events(events, split.tasks)
+  claim count <= lone.size and are_in_step(split, lone[..count], events)
+
+  event = events.last() else return
+  earlier = events[..events.size - 1]
+  done = critical_events(earlier, split.tasks)
+  stay_in_step(split, lone, earlier, end)
+  follows_at(events, split.tasks, end, earlier.size)
+  prove earlier + [event] == events
+  if not is_critical(event, split.tasks) {
+    prove every queue: Queue {
+      if follows(event, earlier, split.tasks, queue) { are_in_step(split, lone[..done], events) }
+    } by {
+      ordinary_step(split, lone[..done], earlier, event, queue)
+    }
+
+    return
+  }
+
+  prove every queue: Queue {
+    if follows(event, earlier, split.tasks, queue) { done < lone.size }
+  } by {
+    lone_run_goes_on(split, lone[..done], earlier, event, queue, end)
+  }
+
+  follows_at(lone, split.alone, end, done)
+  prove lone[..done] + [lone[done]] == lone[..done + 1]
+  prove every queue: Queue {
+    every lone_queue: Queue {
+      if follows(event, earlier, split.tasks, queue)
+          and follows(lone[done], lone[..done], split.alone, lone_queue) {
+        are_in_step(split, lone[..done + 1], events)
+      }
+    }
+  } by {
+    critical_step(split, lone[..done], earlier, lone[done], event, lone_queue, queue)
+  }
+}
+
+// If the run alone has an event that the other has no time left for, no job that is left is due by
+// the end.
+proof fn none_left_is_due(
+  split: Split,
+  lone: [Event],
+  events: [Event],
+  one: Event,
+  lone_queue: Queue,
+  queue: Queue,
+  end: Int,
+) {
+  require is_valid(split), are_in_step(split, lone, events), start_of(one) < end
+  require follows(one, lone, split.alone, lone_queue)
+  require is_queue_after(queue, split.tasks, events), run_rules.hides_no_pause(queue, events, end)
+  claim are_due_after(end, split.alone, lone)
+
+  queues_are_twins(split, lone, events, lone_queue, queue)
+  critical_if_ready(one, lone, split.alone, lone_queue)
+  prove rules.has_ready(queue.critical, start_of(one))
+  prove end_of(lone) < end <= end_of(events)
+}
+
+spec fn are_due_after(end: Int, alone: [Task], lone: [Event]) -> Bool {
+  every index, task in alone {
+    end < next_release(alone, lone, index) + (task.deadline else task.period)
+  }
+}
+
+proof fn rest_are_not_due(alone: [Task], lone: [Event], end: Int, done: Int, at: Int) {
+  require is_timeline(lone, alone, :lookahead, end), 0 <= done <= at < lone.size
+  require are_due_after(end, alone, lone[..done])
+  claim if lone[at] is :ran(_, job) { job.deadline > end }
+
+  run_rules.starts_in_turn(lone, alone, :lookahead, end, at)
+  if lone[at] is :ran(_, job) {
+    prove jobs_started(lone[..done], job.task) <= jobs_started(lone[..at], job.task)
+    prove next_release(alone, lone[..done], job.task) <= job.release
+  }
+}
+
+pub proof fn same_jobs_are_on_time(
+  split: Split,
+  lone: [Event],
+  events: [Event],
+  end: Int,
+  index: Int,
+  deadline: Int,
+) {
+  require is_valid(split), 0 <= index < split.alone.size, deadline <= end
+  require is_whole_run(lone, split.alone, :lookahead, end)
+  require is_whole_run(events, split.tasks, :lookahead, end)
+  claim is_on_time(lone, index, deadline) == is_on_time(events, split.places[index], deadline)
+
+  stay_in_step(split, lone, events, end)
+  done = critical_events(events, split.tasks)
+  if done < lone.size {
+    follows_at(lone, split.alone, end, done)
+    prove every queue: Queue {
+      every lone_queue: Queue {
+        if is_queue_after(queue, split.tasks, events)
+            and run_rules.hides_no_pause(queue, events, end)
+            and follows(lone[done], lone[..done], split.alone, lone_queue) {
+          are_due_after(end, split.alone, lone[..done])
+        }
+      }
+    } by {
+      none_left_is_due(split, lone[..done], events, lone[done], lone_queue, queue, end)
+    }
+
+    prove every at in done..lone.size {
+      if lone[at] is :ran(_, job) { job.deadline > end }
+    } by {
+      rest_are_not_due(split.alone, lone, end, done, at)
+    }
+  }
+
+  prove is_on_time(lone, index, deadline) == is_on_time(lone[..done], index, deadline)
+}
+
+// Where the critical tasks are.
+spec fn places_of(tasks: [Task]) -> [Int] {
+  last = tasks.last() else return []
+  earlier = places_of(tasks[..tasks.size - 1])
+  if last.critical { earlier + [tasks.size - 1] } else { earlier }
+}
+
+pub spec fn split_of(tasks: [Task]) -> Split {
+  Split { tasks, alone: tasks.filter(task => task.critical), places: places_of(tasks) }
+}
+
+pub proof fn split_is_valid(tasks: [Task]) {
+  claim is_valid(split_of(tasks))
+
+  if tasks.size > 0 { split_is_valid(tasks[..tasks.size - 1]) }
+}
+
+pub proof fn place_is_count(tasks: [Task], index: Int) {
+  require 0 <= index < tasks.size, tasks[index].critical
+  claim split_of(tasks).places.get(tasks[..index].count(task => task.critical)) == index
+
+  split_is_valid(tasks[..tasks.size - 1])
+  if index < tasks.size - 1 { place_is_count(tasks[..tasks.size - 1], index) }
+}
