@@ -228,7 +228,6 @@ pub fn Scheduler.decide(edit self, now: Time) -> Decision {
   // wait for the next critical job anyway, so a job that is over by that release doesn't delay it.
   var ordinary = Lookahead(now), held: Size? = none, ends_by = cut_off
   for at in @critical_count..@order.size {
-    invariant ordinary.now == now
     invariant ordinary.jobs == rules.upcoming(@order[@critical_count..at], now)
     invariant ordinary.names_tightest_in(@order)
     invariant every k in @critical_count..at { not rules.fits(@order[k], queue, now) }

@@ -71,7 +71,6 @@ proof fn twins_line_up(lone: [Job], jobs: [Job], places: [Int]) {
   claim are_twins(lone, jobs, places)
 
   if lone.size > 0 and jobs.size > 0 {
-    prove is_twin(lone[lone.size - 1], jobs[jobs.size - 1], places)
     twins_line_up(lone[..lone.size - 1], jobs[..jobs.size - 1], places)
   }
 }
@@ -99,8 +98,6 @@ proof fn queues_are_twins(
   } by {
     has_job_of(lone_queue, split.alone, lone, split.places.find(job.task) else 0)
   }
-
-  prove every k, job in queue.critical { (queue.critical + queue.ordinary)[k] == job }
 
   twins_line_up(lone_queue.critical, queue.critical, split.places)
 }
@@ -184,12 +181,6 @@ proof fn starts_at_once(event: Event, queue: Queue, job: Job) {
   }
 
   claim event is :ran(_, ran) and ran == job
-
-  now = start_of(event)
-  prove subject_of(event) == job
-  ahead = rules.lookahead_for(job, queue, now)
-  prove every other in ahead { now + job.cost <= other.release }
-  prove rules.is_safe_start(ahead, job, now)
 }
 
 // After the events of the run alone, this is when a critical task's next job is released.
@@ -228,14 +219,6 @@ proof fn cut_offs_agree(split: Split, lone: [Event], events: [Event], queue: Que
   } by {
     has_job_of(queue, split.tasks, events, split.places[i])
   }
-
-  prove every job in queue.critical {
-    any i in 0..split.alone.size {
-      job.task == split.places[i] and job.release == next_release(split.alone, lone, i)
-    }
-  }
-
-  prove every k, job in queue.critical { (queue.critical + queue.ordinary)[k] == job }
 }
 
 // The runs have started the same critical jobs, and the same ones were on time. Either both are
@@ -285,8 +268,6 @@ proof fn ordinary_step(split: Split, lone: [Event], events: [Event], event: Even
   prove rules.is_by_cut_off(end_of_one(event), queue)
   cut_offs_agree(split, lone, events, queue, end_of(events))
   cut_offs_agree(split, lone, events, queue, end_of_one(event))
-  prove have_same_starts(lone, events + [event], split.places)
-  prove have_same_results(lone, events + [event], split.places)
 }
 
 // The next critical events of both runs are for the same job. They start together, unless an
@@ -310,14 +291,10 @@ proof fn critical_step(
   critical_if_ready(event, events, split.tasks, queue)
   cut_offs_agree(split, lone, events, queue, end_of(lone))
   cut_offs_agree(split, lone, events, queue, end_of(events))
-  prove start_of(one) <= end_of(lone) or rules.is_by_every_release(start_of(one), queue.critical)
-  prove start_of(event) <= end_of(events)
-    or rules.is_by_every_release(start_of(event), queue.critical)
-  prove rules.has_ready(queue.critical, start_of(one))
   if start_of(one) == start_of(event) {
     decide_alike(one, event, lone_queue, queue, split.places)
-    add_twins(split, lone, events, one, event)
   } else {
+    // The runs can only be out of step this way round.
     prove start_of(one) < start_of(event) and rules.is_by_cut_off(start_of(event), queue)
     catch_up(one, event, lone_queue, queue, split.places)
     add_twins(split, lone, events, one, event)
@@ -340,12 +317,7 @@ proof fn catch_up(lone: Event, event: Event, lone_queue: Queue, queue: Queue, pl
     and rules.can_wait_until(start, job, queue)
 
   if queue.critical.find_where(job => job.release <= start_of(lone)) is some(at) {
-    job = queue.critical[at]
-    prove every k, other in queue.critical {
-      k == at or start_of(event) + job.cost <= other.release
-    }
-
-    starts_at_once(event, queue, job)
+    starts_at_once(event, queue, queue.critical[at])
     starts_at_once(lone, lone_queue, lone_queue.critical[at])
   }
 }
@@ -380,7 +352,6 @@ proof fn clear_after(
     start_of(event) + subject_of(event).cost <= next_release(split.alone, lone + [one], i)
   } by {
     has_job_of(queue, split.tasks, events, split.places[i])
-    cases i == subject_of(one).task
   }
 }
 
@@ -406,7 +377,6 @@ proof fn lone_run_goes_on(
   claim not is_whole_run(lone, split.alone, :lookahead, end)
 
   critical_if_ready(event, events, split.tasks, queue)
-  cut_offs_agree(split, lone, events, queue, end_of(lone))
   prove every lone_queue: Queue {
     if is_queue_after(lone_queue, split.alone, lone) {
       not run_rules.hides_no_pause(lone_queue, lone, end)
@@ -434,7 +404,6 @@ proof fn stay_in_step(split: Split, lone: [Event], events: [Event], end: Int) {
   done = critical_events(earlier, split.tasks)
   stay_in_step(split, lone, earlier, end)
   follows_at(events, split.tasks, end, earlier.size)
-  prove earlier + [event] == events
   if not is_critical(event, split.tasks) {
     prove every queue: Queue {
       if follows(event, earlier, split.tasks, queue) { are_in_step(split, lone[..done], events) }
@@ -452,7 +421,6 @@ proof fn stay_in_step(split: Split, lone: [Event], events: [Event], end: Int) {
   }
 
   follows_at(lone, split.alone, end, done)
-  prove lone[..done] + [lone[done]] == lone[..done + 1]
   prove every queue: Queue {
     every lone_queue: Queue {
       if follows(event, earlier, split.tasks, queue)
@@ -483,8 +451,6 @@ proof fn none_left_is_due(
 
   queues_are_twins(split, lone, events, lone_queue, queue)
   critical_if_ready(one, lone, split.alone, lone_queue)
-  prove rules.has_ready(queue.critical, start_of(one))
-  prove end_of(lone) < end <= end_of(events)
 }
 
 spec fn are_due_after(end: Int, alone: [Task], lone: [Event]) -> Bool {
@@ -499,10 +465,6 @@ proof fn rest_are_not_due(alone: [Task], lone: [Event], end: Int, done: Int, at:
   claim if lone[at] is :ran(_, job) { job.deadline > end }
 
   run_rules.starts_in_turn(lone, alone, :lookahead, end, at)
-  if lone[at] is :ran(_, job) {
-    prove jobs_started(lone[..done], job.task) <= jobs_started(lone[..at], job.task)
-    prove next_release(alone, lone[..done], job.task) <= job.release
-  }
 }
 
 pub proof fn same_jobs_are_on_time(
@@ -540,8 +502,6 @@ pub proof fn same_jobs_are_on_time(
       rest_are_not_due(split.alone, lone, end, done, at)
     }
   }
-
-  prove is_on_time(lone, index, deadline) == is_on_time(lone[..done], index, deadline)
 }
 
 // Where the critical tasks are.

@@ -280,7 +280,6 @@ pub proof fn soonest_need_is_exact(jobs: [Job], now: Int, job: Job, start: Int) 
 
   needed_by_is_exact(jobs, now, start + job.cost)
   earlier = jobs[..jobs.size - 1]
-  prove every k in 0..earlier.size { earlier[..k + 1] == jobs[..k + 1] }
   if jobs.size > 1 { soonest_need_is_exact(earlier, now, job, start) }
 }
 
@@ -305,7 +304,6 @@ proof fn tightest_is_first(jobs: [Job], now: Int) {
   claim every k in 0..at { soonest_need(jobs, now) < needed_by(jobs[..k + 1], now) }
 
   earlier = jobs[..jobs.size - 1]
-  prove every k in 0..earlier.size { earlier[..k + 1] == jobs[..k + 1] }
   if jobs.size > 1 { tightest_is_first(earlier, now) }
 }
 
@@ -334,12 +332,6 @@ pub proof fn passed_are_more_urgent(jobs: [Job], at: Int, now: Int) {
 
   deadline = jobs[at].deadline
   filter_join(jobs[..at], jobs[at..], job => job.release > now and job.deadline < deadline)
-  filter_none(jobs[at..], job => job.release > now and job.deadline < deadline)
-  filter_same(
-    jobs[..at],
-    job => job.release > now,
-    job => job.release > now and job.deadline < deadline,
-  )
 }
 
 // The job at `next` is the first of those that are released first, and `second` is the first
@@ -377,26 +369,10 @@ pub proof fn shuts_out_none(job: Job, queue: Queue, now: Int) {
   claim every other in queue.critical + queue.ordinary {
     if other.release > now { not shuts_out(job, now, other, queue) }
   }
-
-  lookahead = lookahead_for(job, queue, now)
-  prove every k, other in lookahead { not shuts_out(job, now, other, queue) } by {
-    prove is_unharmed(lookahead[..k + 1], now + job.cost)
-  }
 }
 
 pub proof fn pause_ends_in_time(pause: Pause, queue: Queue, now: Int) {
   require has_no_job_twice(queue), 0 <= now <= Int.max_value()
   require is_lookahead_pause(pause, queue, now) or is_cut_off_pause(pause, queue, now)
   claim ends_in_time(pause, queue, now)
-
-  if is_lookahead_pause(pause, queue, now) {
-    lookahead = lookahead_for(pause.held, queue, now)
-    prove lookahead.has(pause.protects)
-    prove any job in lookahead { job.release < now + pause.held.cost }
-    prove ends_in_time(pause, queue, now)
-  } else {
-    prove not is_by_cut_off(now + pause.held.cost, queue)
-    prove pause.protects.release < now + pause.held.cost
-    prove ends_in_time(pause, queue, now)
-  }
 }
