@@ -134,16 +134,23 @@ Pausing doesn't guarantee that every deadline is met, so simulate your own tasks
 goes back. Their terms are in rules.stet.
 - Once a job has started, no other starts, and no call changes the scheduler, until `finish`.
 - Every pause names an upcoming job that is more urgent than the held one, and ends by its release.
-- A job starts only if that's *safe* for each more urgent job in the lookahead. Either the lookahead
-  shows that job still on time, or the processor is free again before it, or any job ahead of it, is
-  released. So none of them is held up for so long that it would be late even if it went next.
-- A pause's `latest_safe_start` is exact: a start is safe at any time up to it, and at none after.
-  The pause names the most urgent job for which one more tick would be unsafe.
-- There's a pause only if the held job would still be running when a more urgent one is released,
-  and the lookahead then shows the protected job late. It may show that job late with the pause too.
+  The held job would still have been running when some more urgent one is released.
+- A job starts only if that's *safe* for each job in its lookahead. Either the lookahead shows that
+  job still on time, or the processor is free again before it, or any job ahead of it, is released.
+  No more urgent upcoming job, of either kind, is held up for so long that it would be late even if it
+  went next.
+- The job that starts is the candidate, as described above. So no ordinary job starts while a critical
+  one is ready, or ends after the cut-off. A job that goes ahead of a more urgent ready one is over by
+  the next critical job's release. Each task's jobs start in turn, and none is repeated or skipped.
+- There are only two kinds of pause. In the first, starting the candidate isn't safe, and the
+  lookahead shows the protected job late, which it may do with the pause too. The pause names the most
+  urgent job for which a start one tick after `latest_safe_start` would be unsafe, and ends at the
+  first release of a more urgent upcoming job.
+- In the second, ordinary jobs are ready but there's no candidate. The pause holds the most urgent of
+  them, names the next critical job, and ends at the first release of any upcoming job.
+- A pause's `latest_safe_start` is exact. In the first kind, a start is safe at any time up to it, and
+  at none after. In the second, that's so of ending by the cut-off.
 - There's a sleep only if no job is ready, and it ends at the next release.
-- The job that starts is the most urgent one that has been released. Each task's jobs start in turn,
-  and none is repeated or skipped.
 - `Scheduler(tasks)` and `decide` always end, and never panic. The first fails with `NoTasks` just
   when there are none. `decide` and `finish` never allocate.
 
@@ -153,6 +160,9 @@ run_rules.stet.
   before the run's end, an event shows either a job running or a pause.
 - In the run with the lookahead, each start and each pause follows the rules above. The always-busy
   run never pauses, and starts the most urgent ready job as soon as the processor is free.
+- With the lookahead, a critical job that is due by the run's end is on time just if it's on time in
+  a run of the critical tasks alone. That's so for any number of tasks of each kind, however
+  overloaded. The claim is in proved.stet, and its proof is in isolation.stet.
 - Both runs are judged on the same jobs, which are those due by the end. A task's misses are exactly
   those of its jobs that no event shows finishing on time. The number of pauses and the ticks spent
   in them match the events. `play` returns the score of such a run too.
@@ -169,22 +179,24 @@ run_rules.stet.
   than its cost may still fit.
 
 **Where the proofs stop.** They don't say that deadlines are met, that a pause helps the job that it
-names, or that pausing misses fewer deadlines. They suppose that jobs keep to their costs, that your
-loop does what `decide` says, that memory doesn't run out, and that Stet's own libraries keep their
-claims. They don't cover the callback that you give `play`, and a run that is proved to end may
-still take very long.
+names, that pausing misses fewer deadlines, or that an ordinary job ever starts. They suppose that
+jobs keep to their costs, that your loop does what `decide` says, that memory doesn't run out, and
+that Stet's own libraries keep their claims. They don't cover the callback that you give `play`, and
+a run that is proved to end may still take very long.
 
 **Only tested:**
 - The report's text, line by line against the events, the scores and `too_long`. That includes that
   each miss in the table is shown exactly once in its section.
 - That `too_long` answers for 100,000 tasks within a second.
 - That `play` hands its callback the events that `compare` keeps.
-- That with one job for each task, no job is late after waiting for a less urgent one. That includes
-  jobs that start and end between ticks, if their costs have the extra tick.
+- That marking every task critical changes no event and no score, and that no mark changes a warning.
+- That with one job for each task and no critical ones, no job is late after waiting for a less urgent
+  one. That includes jobs that start and end between ticks, if their costs have the extra tick. With
+  such jobs, no critical one is late after waiting for an ordinary one.
 - The demos.
 
-Decisions and runs are also compared with a plain scheduler's, on generated tasks. For decisions,
-that includes sets of up to 300 tasks, times up to 2^60 and a clock that goes back.
+Decisions and runs are also compared with a plain scheduler's, on generated tasks of both kinds. For
+decisions, that includes sets of up to 300 tasks, times up to 2^60 and a clock that goes back.
 
 **Checked at run time,** and tested: a time, period, cost or deadline that is out of range panics,
 and so does `finish` when no job is running.
