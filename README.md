@@ -112,7 +112,7 @@ the release of any other critical job, but is never before its own release. If t
 job would end after the cut-off, the candidate is the most urgent ready one that would be over by the
 next critical job's release. If there's none, the scheduler pauses until any upcoming job is released.
 
-A decision takes about 6 ns with 4 tasks, 70 ns with 64 and 1 µs with 1,024, on an x86-64 server
+A decision takes about 7 ns with 4 tasks, 70 ns with 64 and 1 µs with 1,024, on an x86-64 server
 (bench/main.stet).
 
 Pausing doesn't guarantee that every deadline is met, so simulate your own tasks.

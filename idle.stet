@@ -124,20 +124,13 @@ pub fn Scheduler.new(tasks: [Task]) -> Scheduler fails NoTasks {
   }
 
   if tasks.is_empty() { fail NoTasks {} }
-  var order = List.filled_by(tasks.size, index => first_job(tasks[index], index))
-  prove order.map(job => rules.is_marked(job, tasks)) == tasks.map(task => task.critical)
-  prove order.count(job => rules.is_marked(job, tasks)) == tasks.count(task => task.critical)
-  order.sort_with((a, b) => {
-    critical = tasks[a.task].critical
-    if critical == tasks[b.task].critical { goes_before(a, b) } else { critical }
-  })
-
-  prove order.count(job => rules.is_marked(job, tasks)) == tasks.count(task => task.critical)
-  proof rules.critical_end_at_count(order, tasks)
+  var order = first_jobs(tasks, critical: true)
+  critical_count = order.size
+  order.append(first_jobs(tasks, critical: false))
   Scheduler {
     periods: tasks.map(task => task.period),
     order,
-    critical_count: tasks.count(task => task.critical),
+    critical_count,
     running: none,
     marks: proof_only(tasks.map(task => task.critical)),
   }
@@ -382,6 +375,29 @@ fn replace_in_order(edit order: [Job], at: Size, job: Job) {
 // as urgent.
 fn goes_before(a: Job, b: Job) -> Bool {
   (a.deadline, a.release, a.task) < (b.deadline, b.release, b.task)
+}
+
+// The first job of each task of one kind, sorted.
+fn first_jobs(tasks: [Task], critical: Bool) -> List<Job> {
+  claim result.size == tasks.count(task => task.critical == critical)
+  claim rules.is_in_order(result) and result.all_distinct(job => job.task)
+  claim every job in result {
+    tasks.get(job.task) is some(task)
+      and task.critical == critical
+      and rules.is_first_job(job, task)
+  }
+
+  var jobs = List<Job>()
+  for index, task in tasks {
+    invariant jobs.size == tasks[..index].count(one => one.critical == critical)
+    invariant jobs.all_distinct(job => job.task)
+    invariant every job in jobs { job.task < index }
+
+    if task.critical == critical { jobs.push(first_job(task, index)) }
+  }
+
+  jobs.sort_with(goes_before)
+  jobs
 }
 
 fn first_job(task: Task, index: Size) -> Job {

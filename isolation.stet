@@ -248,7 +248,7 @@ spec fn follows(event: Event, earlier: [Event], tasks: [Task], queue: Queue) -> 
 }
 
 spec fn is_critical(event: Event, tasks: [Task]) -> Bool {
-  rules.is_marked(subject_of(event), tasks)
+  tasks.get(subject_of(event).task)?.critical else false
 }
 
 proof fn critical_if_ready(event: Event, earlier: [Event], tasks: [Task], queue: Queue) {

@@ -344,21 +344,6 @@ pub spec fn are_first_two(jobs: [Job], next: Int, second: Int) -> Bool {
     and (second == Int.max_value() or any k, job in jobs { k != next and second == job.release })
 }
 
-pub spec fn is_marked(job: Job, tasks: [Task]) -> Bool { tasks.get(job.task)?.critical else false }
-
-// If the critical jobs come first, their count is where they end.
-pub proof fn critical_end_at_count(jobs: [Job], tasks: [Task]) {
-  require every j in 0..jobs.size {
-    every i in 0..j { is_marked(jobs[i], tasks) or not is_marked(jobs[j], tasks) }
-  }
-
-  claim every at, job in jobs {
-    is_marked(job, tasks) == (at < jobs.count(one => is_marked(one, tasks)))
-  }
-
-  if jobs.size > 0 { critical_end_at_count(jobs[..jobs.size - 1], tasks) }
-}
-
 pub spec fn has_no_job_twice(queue: Queue) -> Bool {
   every job in queue.ordinary { not queue.critical.has(job) }
 }
