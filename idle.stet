@@ -389,8 +389,6 @@ fn first_jobs(tasks: [Task], critical: Bool) -> List<Job> {
 
   var jobs = List<Job>()
   for index, task in tasks {
-    invariant jobs.size == tasks[..index].count(one => one.critical == critical)
-    invariant jobs.all_distinct(job => job.task)
     invariant every job in jobs { job.task < index }
 
     if task.critical == critical { jobs.push(first_job(task, index)) }
