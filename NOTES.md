@@ -18,26 +18,10 @@
 11. If every task is critical, each decision, event and score is the same as if none were.
 
 ## Other rules
-- A critical job is more urgent than any ordinary one. Within each kind, "more urgent" means the
-  earlier deadline. The lookahead for a job holds only upcoming jobs of its own kind.
-- While a critical job is ready, the critical tasks are scheduled as if they were alone, and no
-  ordinary job starts, even during a pause.
-- Otherwise the next critical job is the one released first, or the more urgent in a tie. Its cut-off
-  is the latest start at which it would end by its deadline, by every other critical task's next
-  release and by its own task's following release. The cut-off is never before its release.
-- The candidate is the most urgent ready job, if that would end by the cut-off. If not, it's the most
-  urgent ready job that would end by the next critical job's release.
-- If the lookahead holds the candidate, no other job is tried. The pause ends by the next critical
-  job's release, and its latest safe start is the lookahead's alone.
-- If jobs are ready but there's no candidate, the pause holds the most urgent of them and protects the
-  next critical job, even if that wouldn't be late. Its latest safe start is the cut-off less the held
-  job's cost. It ends when the first upcoming job of either kind is released.
-- A job that fits in no gap is held like any other, and its tasks aren't refused. Among tasks of its
-  own kind, it runs once its deadline is the nearest, so both it and they can be late. An ordinary job
-  that never fits between the critical ones never starts, and stays its task's next job.
-- The always-busy scheduler starts the most urgent ready job, so critical ones go first.
-- The report's table has " (critical)" after a critical task's name. No other line shows the mark.
-- Rooms, and which tasks are too long, take no account of the mark.
+- Of two critical jobs that are released together, the more urgent is the next critical job.
+- If the lookahead holds the candidate, no other job is tried, even one that would fit. The pause's
+  latest safe start is then the lookahead's alone.
+- No line of the report but the table's shows that a task is critical.
 - When one pass can't tell whether a job is at risk, the scheduler pauses. So a pause may name a job
   that was never at risk, or one that is late anyway.
 - The lookahead goes only as far as each task's next release. So a job can start and make a fast
@@ -48,7 +32,6 @@
 - Of two jobs of one kind with the same deadline, the one released first goes first, and then the one
   whose task is listed first. Neither is held for the other.
 - A job that finishes exactly at its deadline is on time.
-- A pause that the lookahead calls for isn't filled with a less urgent job, even one that would fit.
 - If several upcoming jobs are at risk, the pause names the one that needs the processor soonest, and
   the more urgent one in a tie.
 - If the lookahead shows an upcoming job late even with the processor left idle, no less urgent job may

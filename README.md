@@ -107,10 +107,12 @@ waiting for its release, and so finds the candidate's latest safe start. If that
 scheduler pauses until the first release of any more urgent upcoming job.
 
 While a critical job is ready, ordinary ones play no part. Otherwise the *next critical job* is the
-one released first. Its *cut-off* is the latest start at which it would end by its deadline, and by
-the release of any other critical job, but is never before its own release. If the most urgent ready
-job would end after the cut-off, the candidate is the most urgent ready one that would be over by the
-next critical job's release. If there's none, the scheduler pauses until any upcoming job is released.
+one released first. Its *cut-off* is the latest start at which it would end by its deadline, by
+every other critical task's next release and by its own task's following one, but is never before
+its own release. If the most urgent ready job would end after the cut-off, the candidate is the most
+urgent ready one that would be over by the next critical job's release. If there's none, the
+scheduler pauses until any upcoming job is released, even where the critical job wouldn't itself
+have been late.
 
 A decision takes about 7 ns with 4 tasks, 70 ns with 64 and 1 µs with 1,024, on an x86-64 server
 (bench/main.stet).
@@ -119,9 +121,9 @@ Pausing doesn't guarantee that every deadline is met, so simulate your own tasks
 - The lookahead sees one job of each task, and not the ones after it.
 - It plays jobs in order of urgency, so it may show one late that would really run earlier, in a gap.
   The pause is then needless. Rarely, it causes a miss where the always-busy scheduler has none.
-- A job that fits in no gap between those of its own kind waits until its own deadline is the nearest,
-  and then runs. For such tasks the pauses can cause more misses than they prevent. `too_long` names
-  those that are too long for another task's room.
+- A job that fits in no gap between those of its own kind waits until its own deadline is the
+  nearest, and then runs. For such tasks the pauses can cause more misses than they prevent.
+  `too_long` names those that are too long for another task's room.
 - A starving job ends up the most urgent ordinary one for good. Every other ordinary job then has to
   be over by the next critical release, so one that needs the time up to the cut-off starves too.
 - The lookahead for an ordinary job doesn't count the critical jobs that will run in between.
@@ -137,19 +139,20 @@ goes back. Their terms are in rules.stet.
   The held job would still have been running when some more urgent one is released.
 - A job starts only if that's *safe* for each job in its lookahead. Either the lookahead shows that
   job still on time, or the processor is free again before it, or any job ahead of it, is released.
-  No more urgent upcoming job, of either kind, is held up for so long that it would be late even if it
-  went next.
-- The job that starts is the candidate, as described above. So no ordinary job starts while a critical
-  one is ready, or ends after the cut-off. A job that goes ahead of a more urgent ready one is over by
-  the next critical job's release. Each task's jobs start in turn, and none is repeated or skipped.
+  No more urgent upcoming job, of either kind, is held up for so long that it would be late even if
+  it went next.
+- The job that starts is the candidate, as described above. So no ordinary job starts while a
+  critical one is ready, or ends after the cut-off. A job that goes ahead of a more urgent ready one
+  is over by the next critical job's release. Each task's jobs start in turn, and none is repeated
+  or skipped.
 - There are only two kinds of pause. In the first, starting the candidate isn't safe, and the
-  lookahead shows the protected job late, which it may do with the pause too. The pause names the most
-  urgent job for which a start one tick after `latest_safe_start` would be unsafe, and ends at the
-  first release of a more urgent upcoming job.
-- In the second, ordinary jobs are ready but there's no candidate. The pause holds the most urgent of
-  them, names the next critical job, and ends at the first release of any upcoming job.
-- A pause's `latest_safe_start` is exact. In the first kind, a start is safe at any time up to it, and
-  at none after. In the second, that's so of ending by the cut-off.
+  lookahead shows the protected job late, which it may do with the pause too. The pause names the
+  most urgent job for which a start one tick after `latest_safe_start` would be unsafe, and ends at
+  the first release of a more urgent upcoming job.
+- In the second, ordinary jobs are ready but there's no candidate. The pause holds the most urgent
+  of them, names the next critical job, and ends at the first release of any upcoming job.
+- A pause's `latest_safe_start` is exact. In the first kind, a start is safe at any time up to it,
+  and at none after. In the second, that's so of ending by the cut-off.
 - There's a sleep only if no job is ready, and it ends at the next release.
 - `Scheduler(tasks)` and `decide` always end, and never panic. The first fails with `NoTasks` just
   when there are none. `decide` and `finish` never allocate.
@@ -189,10 +192,11 @@ a run that is proved to end may still take very long.
   each miss in the table is shown exactly once in its section.
 - That `too_long` answers for 100,000 tasks within a second.
 - That `play` hands its callback the events that `compare` keeps.
-- That marking every task critical changes no event and no score, and that no mark changes a warning.
-- That with one job for each task and no critical ones, no job is late after waiting for a less urgent
-  one. That includes jobs that start and end between ticks, if their costs have the extra tick. With
-  such jobs, no critical one is late after waiting for an ordinary one.
+- That marking every task critical changes no event and no score, and that no mark changes a
+  warning.
+- That with one job for each task and no critical ones, no job is late after waiting for a less
+  urgent one. That includes jobs that start and end between ticks, if their costs have the extra
+  tick. With such jobs, no critical one is late after waiting for an ordinary one.
 - The demos.
 
 Decisions and runs are also compared with a plain scheduler's, on generated tasks of both kinds. For
