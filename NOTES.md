@@ -1,12 +1,20 @@
 # Notes
 
+## Open question
+- What should a restart do while a job is running? The ticket says that the scheduler then decides as
+  a new one would, "whatever came before", but a new one would start a second job, against rule 1. So
+  the timetable restarts, and `decide` still answers `:busy` until `finish`. The running job was
+  judged against the old timetable, so it can make a new job late, even a critical one. The other
+  choice is to refuse such a restart.
+
 ## Rules that must always hold
-1. A started job is never interrupted by another job.
+1. A started job is never interrupted by another job, even after a restart.
 2. Every deliberate pause names the upcoming job it protects, and ends by that job's release.
 3. A job never starts if the lookahead shows it would make a more urgent one late.
 4. There's a pause only if the held job would delay more urgent work. Also, either the lookahead
    shows the protected job late, or the held job is ordinary and would end after the cut-off.
-5. No job starts before its release, runs twice or is skipped.
+5. No job starts before its release, runs twice or is skipped. A job that a restart forgets isn't
+   skipped, and a restart's jobs are new ones, even where their times repeat old ones.
 6. A simulated run shows every pause, and judges both schedulers on the same jobs.
 7. Every miss that the report's table counts shows in that run's section exactly once, as a late job
    or among those that never started.
@@ -16,6 +24,10 @@
    also on time with any ordinary tasks beside them, however overloaded.
 10. A job that goes ahead of a more urgent ready one is over by the next critical job's release.
 11. If every task is critical, each decision, event and score is the same as if none were.
+12. After a restart, no forgotten job starts, or is named by a pause.
+13. After a restart, once no job is running, the scheduler decides as a new one would, with every time
+    moved later by the last restart's time.
+14. A restart allocates nothing.
 
 ## Other rules
 - Of two critical jobs that are released together, the more urgent is the next critical job.
@@ -38,7 +50,7 @@
   delay it, or the jobs ahead of it, at all. It may yet fit in a gap, though the pause may not help.
 - A task's cost may exceed its deadline, and its deadline may exceed its period.
 - A clock that goes back isn't refused. Each decision is made for the time that it's given, and a job
-  that has started never comes round again.
+  that has started never comes round again. Only a restart sets the timetable back.
 - A pause that outlasts a simulated run is listed whole, but only its ticks before the end are counted.
 - A simulated run judges the jobs whose deadlines are at or before its end. One that hasn't started
   by then has missed.
