@@ -13,7 +13,7 @@ import ./rules
 // With this limit, a deadline plus a cost fits in an Int. It's 36 years of nanoseconds.
 pub const max_ticks = 1 << 60
 
-// The clock's last reading, plus a period, plus a task's deadline.
+// The clock's last reading, plus a period or an offset, plus a task's deadline.
 internal const last_deadline = 3 * max_ticks
 
 // A reading of the clock, which starts at 0.
@@ -22,7 +22,8 @@ pub type Time = Int where 0 <= it <= max_ticks
 // A length of time.
 pub type Span = Int where 1 <= it <= max_ticks
 
-// Work that is released at `offset`, and then once in each `period`.
+// Work that is released at `offset`, and then once in each `period`. After a restart, the offset
+// counts from the restart's time.
 pub data Task {
   name: Text,
   period: Span,
@@ -87,6 +88,8 @@ pub type Scheduler {
   pub readonly order: List<Job>,
   pub readonly critical_count: Size,
   pub readonly running: Job?,
+  // The order as it was made, so that a restart has nothing to sort.
+  internal readonly first_order: List<Job>,
   // Which tasks are critical. Only proofs have this, so it takes no time or memory.
   internal readonly marks: ProofOnly<List<Bool>>,
 }
@@ -100,6 +103,10 @@ pub type Scheduler {
   claim every job in @order { 1 <= job.deadline - job.release <= max_ticks }
   // No call interrupts a started job, and that includes any call that's added later.
   claim every pub method except [finish] {
+    if old @running is not none { @running == old @running }
+  }
+  // Until it has finished, only a restart changes anything else.
+  claim every pub method except [finish, restart] {
     if old @running is not none { identical(self, old self) }
   }
 
@@ -132,6 +139,7 @@ pub fn Scheduler.new(tasks: [Task]) -> Scheduler fails NoTasks {
     order,
     critical_count,
     running: none,
+    first_order: order,
     marks: proof_only(tasks.map(task => task.critical)),
   }
 }
@@ -346,6 +354,16 @@ pub fn Scheduler.finish(edit self) {
   claim @critical_count == old @critical_count and @marks == old @marks
 
   @running = none
+}
+
+// Forgets every job that hasn't started, and releases each task's next one at `time` plus its
+// offset. A job that is running isn't forgotten, so nothing else starts until `finish`.
+pub fn Scheduler.restart(edit self, time: Time) {
+  claim never allocates
+
+  for at, job in @first_order {
+    @order[at] = Job { ..job, release: job.release + time, deadline: job.deadline + time }
+  }
 }
 
 // Marks a job as running, and gives its place in the order to its task's next job. Without

@@ -55,6 +55,15 @@ test "an offset, a clock reading or a run's end is refused unless it's from 0 to
   }) == expected
 }
 
+test "a restart's time is refused unless it's from 0 to 2^60" {
+  ticks = any_ticks()
+  rare = Task { ..tick, period: limit, offset: limit }
+  expect refusal(() => {
+    var scheduler = Scheduler([rare])
+    scheduler.restart(ticks)
+  }) == refusal_outside(0, ticks)
+}
+
 // Asks for a decision at each of these times, and then calls `finish` that many times.
 fn finish_refusal(readings: List<Int>, finishes: Int) -> Text? {
   refusal(() => {

@@ -1,0 +1,135 @@
+import idle { Job, Pause, Scheduler, Span, Task, Time, max_ticks }
+import sim
+
+fn task(name: Str, period: Span, cost: Span, deadline: Span? = none, offset: Time = 0) -> Task {
+  Task { name, period, cost, deadline, offset }
+}
+
+const check = Task { name: "check", period: 20, cost: 2, deadline: 6, critical: true }
+
+// Does what each decision says from `start` until `end`, and returns a line for each. A pause's
+// line ends with its latest safe start.
+fn follow(edit scheduler: Scheduler, tasks: [Task], start: Time, end: Time) -> List<Text> {
+  var now: Int = start, lines = List<Text>()
+  while now < end {
+    (until, what) = match scheduler.decide(now) {
+      :run(job) => {
+        scheduler.finish()
+        (now + job.cost, tasks[job.task].name)
+      }
+      :pause(pause) => {
+        held = "hold {tasks[pause.held.task].name} for {tasks[pause.protects.task].name}"
+        (pause.until, "{held} ({pause.latest_safe_start})")
+      }
+      :sleep(until) => (until, "sleep")
+      :busy(_) => panic("each job is finished before the next decision")
+    }
+
+    lines.push("{now}..{until} {what}")
+    now = until
+  }
+
+  lines
+}
+
+test "after a standby, a restart leaves no stale job to work through" {
+  tasks = [
+    check,
+    task("current", 25, 3, offset: 2),
+    task("meter", 50, 5, offset: 7),
+    task("billing", 100, 15, offset: 10),
+  ]
+
+  var scheduler = Scheduler(tasks)
+  _ = follow(edit scheduler, tasks, 0, 50)
+  scheduler.restart(60_000)
+  expect follow(edit scheduler, tasks, 60_000, 60_037) == [
+    "60000..60002 check",
+    "60002..60005 current",
+    "60005..60007 sleep",
+    "60007..60012 meter",
+    "60012..60020 hold billing for check (60009)",
+    "60020..60022 check",
+    "60022..60037 billing",
+  ]
+}
+
+const billing_and_check = [task("billing", 40, 8), task("check", 20, 2, 5, offset: 4)]
+
+test "a restart during a pause forgets both of its jobs" {
+  var scheduler = Scheduler(billing_and_check)
+  expect scheduler.decide(0) is :pause(Pause { until: 4, .. })
+  scheduler.restart(3)
+  expect scheduler.decide(3) == :pause(Pause {
+    held: Job { task: 0, release: 3, deadline: 43, cost: 8 },
+    latest_safe_start: 2,
+    protects: Job { task: 1, release: 7, deadline: 12, cost: 2 },
+    until: 7,
+  })
+
+  expect follow(edit scheduler, billing_and_check, 7, 17) == ["7..9 check", "9..17 billing"]
+}
+
+test "a restart may be for a time that is still to come" {
+  var scheduler = Scheduler(billing_and_check)
+  scheduler.restart(1003)
+  expect follow(edit scheduler, billing_and_check, 990, 1007)
+    == ["990..1003 sleep", "1003..1007 hold billing for check (1002)"]
+}
+
+test "a restart forgets a starving job" {
+  tasks = [check, task("billing", 30, 23)]
+  var scheduler = Scheduler(tasks)
+  _ = follow(edit scheduler, tasks, 0, 82)
+  expect scheduler.decide(82) is :pause(Pause { held: Job { release: 0, .. }, until: 100, .. })
+  scheduler.restart(100)
+  expect follow(edit scheduler, tasks, 100, 120)
+    == ["100..102 check", "102..120 hold billing for check (101)"]
+  expect scheduler.decide(102) is :pause(pause)
+    and pause.held == Job { task: 1, release: 100, deadline: 130, cost: 23 }
+}
+
+test "a restart's jobs are new ones, even where their times repeat" {
+  tasks = [task("log", 30, 1, 10), task("lamp", 10, 1)]
+  expected: List<Text> = ["0..1 log", "1..2 lamp", "2..10 sleep", "10..11 lamp"]
+  var scheduler = Scheduler(tasks)
+  expect follow(edit scheduler, tasks, 0, 11) == expected
+  scheduler.restart(0)
+  expect follow(edit scheduler, tasks, 0, 11) == expected
+}
+
+test "only the last restart counts" {
+  tasks = [task("lamp", 10, 1, offset: 3)]
+  var scheduler = Scheduler(tasks)
+  scheduler.restart(500)
+  scheduler.restart(200)
+  expect follow(edit scheduler, tasks, 200, 214)
+    == ["200..203 sleep", "203..204 lamp", "204..213 sleep", "213..214 lamp"]
+}
+
+test "the largest time and offset don't overflow" {
+  var scheduler = Scheduler([task("lamp", max_ticks, 1, offset: max_ticks)])
+  scheduler.restart(max_ticks)
+  expect scheduler.decide(max_ticks) == :sleep(1 << 61)
+}
+
+// Billing started in time for the old timetable's check. Nothing can make way for the new one's.
+test "a restart doesn't interrupt a running job, even for a critical one" {
+  tasks = [check, task("billing", 100, 15)]
+  billing = Job { task: 1, release: 0, deadline: 100, cost: 15 }
+  var scheduler = Scheduler(tasks)
+  _ = follow(edit scheduler, tasks, 0, 2)
+  expect scheduler.decide(2) == :run(billing)
+  scheduler.restart(5)
+  expect scheduler.decide(each(0, 5, 1000)) == :busy(billing)
+  scheduler.finish()
+  expect scheduler.decide(17) == :run(Job { task: 0, release: 5, deadline: 11, cost: 2 })
+  scheduler.finish()
+  expect scheduler.decide(19) is :pause(pause)
+    and pause.held == Job { task: 1, release: 5, deadline: 105, cost: 15 }
+}
+
+test "a restart allocates nothing" {
+  var scheduler = Scheduler(List.filled_by(1000, index => task("lamp", 2000 - index, 1)))
+  expect sim.bytes_allocated(() => scheduler.restart(7)) == 0
+}
