@@ -1,6 +1,6 @@
-import idle { Decision, Scheduler, Task, Time, max_ticks }
+import idle { Decision, Pause, Scheduler, Task, Time, max_ticks }
 import random
-import ./plain { Plain }
+import ./plain { Plain, moved }
 import ./samples { Mix, Shape, crowded_tasks, extreme_time, gapped_tasks, random_tasks }
 
 // The caller is unruly: it asks early, late and in the middle of jobs, and its jobs take any time.
@@ -36,6 +36,52 @@ test "so is every decision on 300 tasks" {
   expect check_decisions(tasks, :crowded, edit rng).any(is_pause)
 }
 
+test "so is every decision with restarts at any moment, even in the middle of a job" (seed: u32) {
+  var rng = random.new(seed)
+  shape = each(Shape.all)
+  tasks = each(Mix.all).marked(shape.tasks(edit rng), edit rng)
+  _ = check_decisions(tasks, shape, edit rng, restarts: true)
+}
+
+// This doesn't depend on the plain scheduler.
+test "a restarted scheduler decides as a new one does, with every time moved later" (seed: u32) {
+  var rng = random.new(seed)
+  shape = each(Shape.all)
+  tasks = each(Mix.all).marked(shape.tasks(edit rng), edit rng)
+  var restarted = Scheduler(tasks)
+
+  // Each round is the history for the next one's restart.
+  for _ in 0..4 {
+    time = if rng.below(2) == 0 { rng.below(100) } else { extreme_time(edit rng) }
+    restarted.restart(time)
+    var fresh = Scheduler(tasks), now: Time = min(shape.start, max_ticks - time)
+    for _ in 0..40 {
+      decision = fresh.decide(now)
+      expect restarted.decide(now + time) == moved_decision(decision, time)
+      if decision is :run(_) {
+        fresh.finish()
+        restarted.finish()
+      }
+
+      now = min(next_reading(now, decision, shape, edit rng), max_ticks - time)
+    }
+  }
+}
+
+fn moved_decision(decision: Decision, ticks: Int) -> Decision {
+  match decision {
+    :run(job) => :run(moved(job, ticks))
+    :pause(pause) => :pause(Pause {
+      held: moved(pause.held, ticks),
+      latest_safe_start: pause.latest_safe_start + ticks,
+      protects: moved(pause.protects, ticks),
+      until: pause.until + ticks,
+    })
+    :sleep(until) => :sleep(until + ticks)
+    :busy(job) => :busy(moved(job, ticks))
+  }
+}
+
 // Without this, a change to the samples could leave the tests above with nothing to find.
 test "each shape of task set leads to every kind of decision" {
   var rng = random.new(1), seen = List<Decision>()
@@ -54,7 +100,12 @@ test "each shape of task set leads to every kind of decision" {
 fn is_pause(decision: Decision) -> Bool { decision is :pause(_) }
 
 // Asks both schedulers at the same times, and returns the decisions that they agreed on.
-fn check_decisions(tasks: [Task], shape: Shape, edit rng: random.Rng) -> List<Decision> {
+fn check_decisions(
+  tasks: [Task],
+  shape: Shape,
+  edit rng: random.Rng,
+  restarts: Bool = false,
+) -> List<Decision> {
   var scheduler = Scheduler(tasks), plain = Plain(tasks), now = shape.start
   List.filled_by(100, _ => {
     decision = scheduler.decide(now)
@@ -65,6 +116,15 @@ fn check_decisions(tasks: [Task], shape: Shape, edit rng: random.Rng) -> List<De
     }
 
     now = next_reading(now, decision, shape, edit rng)
+    if restarts and rng.below(16) == 0 {
+      time = if rng.below(4) == 0 { extreme_time(edit rng) } else { now }
+      scheduler.restart(time)
+      plain.restart(time)
+
+      // The clock is set to either side of that time.
+      now = (time + rng.between(-3, 3) * shape.unit).clamp(0, max_ticks)
+    }
+
     decision
   })
 }

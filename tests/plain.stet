@@ -2,16 +2,21 @@
 // everything out again for each decision.
 import idle { Decision, Job, Pause, Task }
 
-pub type Plain { tasks: List<Task>, started: List<Int>, running: Job? = none }
+pub type Plain { tasks: List<Task>, started: List<Int>, running: Job? = none, origin: Int = 0 }
 
 pub fn Plain.new(tasks: [Task]) -> Plain { Plain { tasks, started: List.filled(tasks.size, 0) } }
 
 pub fn Plain.finish(edit self) { @running = none }
 
+pub fn Plain.restart(edit self, time: Int) {
+  @started.fill(0)
+  @origin = time
+}
+
 pub fn Plain.decide(edit self, now: Int, looks_ahead: Bool = true) -> Decision {
   if @running is some(job) { return :busy(job) }
   jobs = List
-    .filled_by(@tasks.size, index => nth_job(@tasks, index, @started[index]))
+    .filled_by(@tasks.size, index => moved(nth_job(@tasks, index, @started[index]), @origin))
     .sorted_by(job => (not @is_critical(job), job.deadline, job.release, job.task))
 
   ready = jobs.first_where(job => job.release <= now) else return :sleep(first_release(jobs))
@@ -38,7 +43,7 @@ pub fn Plain.decide(edit self, now: Int, looks_ahead: Bool = true) -> Decision {
 
 fn Plain.cut_off(self, next: Job, critical: [Job]) -> Int {
   task = @tasks[next.task]
-  following_release = task.offset + (@started[next.task] + 1) * task.period
+  following_release = @origin + task.offset + (@started[next.task] + 1) * task.period
   var starts: List<Int> = [next.deadline - next.cost, following_release - next.cost]
   for other in critical {
     if other != next { starts.push(other.release - next.cost) }
@@ -74,6 +79,10 @@ pub fn nth_job(tasks: [Task], index: Size, number: Int) -> Job {
   release = task.offset + number * task.period
   deadline = release + (task.deadline else task.period)
   Job { task: index, release, deadline, cost: task.cost }
+}
+
+pub fn moved(job: Job, ticks: Int) -> Job {
+  Job { ..job, release: job.release + ticks, deadline: job.deadline + ticks }
 }
 
 // Searches by halves for the last time at which `ready` could end, and either be out of the way
