@@ -93,7 +93,7 @@ pub type Scheduler {
   // Which tasks are critical. Only proofs have this, so it takes no time or memory.
   internal readonly marks: ProofOnly<List<Bool>>,
 }
-  claim @order.size == @marks.size == @periods.size
+  claim @order.size == @first_order.size == @marks.size == @periods.size
   claim @order.size > 0
   claim @critical_count <= @order.size
   claim rules.has_one_job_for_each_task(@order)
@@ -101,6 +101,11 @@ pub type Scheduler {
   claim rules.is_in_order(@order[..@critical_count])
   claim rules.is_in_order(@order[@critical_count..])
   claim every job in @order { 1 <= job.deadline - job.release <= max_ticks }
+  claim rules.is_first_order(@first_order, @critical_count, @marks)
+  // Nothing that came before has any effect on a restart.
+  claim every pub method {
+    @first_order == old @first_order and @critical_count == old @critical_count
+  }
   // No call interrupts a started job, and that includes any call that's added later.
   claim every pub method except [finish] {
     if old @running is not none { @running == old @running }
@@ -125,6 +130,7 @@ pub fn Scheduler.new(tasks: [Task]) -> Scheduler fails NoTasks {
   claim fails == tasks.is_empty()
   claim if succeeds {
     result.running is none
+      and result.first_order == result.order
       and result.periods == tasks.map(task => task.period)
       and result.marks == tasks.map(task => task.critical)
       and every job in result.order { rules.is_first_job(job, tasks[job.task]) }
@@ -359,7 +365,11 @@ pub fn Scheduler.finish(edit self) {
 // Forgets every job that hasn't started, and releases each task's next one at `time` plus its
 // offset. A job that is running isn't forgotten, so nothing else starts until `finish`.
 pub fn Scheduler.restart(edit self, time: Time) {
+  claim never panics
   claim never allocates
+  claim terminates
+  claim rules.are_moved(@first_order, @order, time)
+  claim identical(self, Scheduler { ..old self, order: @order })
 
   for at, job in @first_order {
     @order[at] = Job { ..job, release: job.release + time, deadline: job.deadline + time }

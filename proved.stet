@@ -1,6 +1,7 @@
 // Claims that don't belong on the functions that they're about.
-import ./idle { NoTasks, Task, Time, TooLong, too_long }
+import ./idle { Decision, NoTasks, Scheduler, Task, Time, TooLong, too_long }
 import ./isolation
+import ./rules
 import ./run_rules
 import ./simulation { Event, Policy, Score }
 
@@ -11,6 +12,44 @@ pub fn play_quietly(tasks: [Task], policy: Policy, end: Time) -> Score fails NoT
   claim terminates
 
   simulation.play(tasks, policy, end, _ => {})
+}
+
+// What a controller can do to a scheduler.
+pub type Call = decide(Time) | finish | restart(Time)
+
+// After any calls at all, a job that starts or is named by a pause is of the last restart's
+// timetable. This is in terms of the tasks, and doesn't depend on what a restart copies.
+pub fn decide_after(tasks: [Task], calls: [Call], now: Time) -> Decision fails NoTasks {
+  spec time = last_restart(calls)
+  claim fails == tasks.is_empty()
+  claim if succeeds and result is :run(job) { rules.is_on_timetable(job, tasks, time) }
+  claim if succeeds and result is :pause(pause) {
+    rules.is_on_timetable(pause.held, tasks, time)
+      and rules.is_on_timetable(pause.protects, tasks, time)
+  }
+
+  var scheduler = Scheduler(tasks)
+  for at, call in calls {
+    invariant scheduler.periods == tasks.map(task => task.period)
+    invariant every job in scheduler.first_order { rules.is_first_job(job, tasks[job.task]) }
+    invariant every job in scheduler.order {
+      rules.is_on_timetable(job, tasks, last_restart(calls[..at]))
+    }
+
+    match call {
+      :decide(time_asked) => _ = scheduler.decide(time_asked)
+      :finish => if scheduler.running is not none { scheduler.finish() }
+      :restart(time_given) => scheduler.restart(time_given)
+    }
+  }
+
+  scheduler.decide(now)
+}
+
+// A new scheduler's timetable starts at 0.
+spec fn last_restart(calls: [Call]) -> Int {
+  last = calls.last() else return 0
+  if last is :restart(time) { time } else { last_restart(calls[..calls.size - 1]) }
 }
 
 // A warning is never a false alarm, in any run that `compare` or `play` can make. This doesn't

@@ -1,6 +1,6 @@
 // The terms that the scheduler's claims are written in. None of this is compiled, and it calls none
 // of the code that it judges.
-import ./idle { Job, Pause, Span, Task, TooLong }
+import ./idle { Job, Pause, Span, Task, TooLong, max_ticks }
 
 // Each task's first job that hasn't started, by kind and then by urgency, and each task's period.
 pub spec data Queue { critical: List<Job>, ordinary: List<Job>, periods: List<Span> }
@@ -110,6 +110,26 @@ pub spec fn moves_on(before: [Job], after: [Job], started: Job, period: Int) -> 
       before.has(job)
     }
   }
+}
+
+// These are the same jobs in the same order, with every time later by `ticks`.
+pub spec fn are_moved(before: [Job], after: [Job], ticks: Int) -> Bool {
+  after.size == before.size and every at, job in after {
+    job.task == before[at].task
+      and job.release == before[at].release + ticks
+      and job.deadline == before[at].deadline + ticks
+      and job.cost == before[at].cost
+  }
+}
+
+// `job` is one of those that its task releases in a timetable that starts at `time`.
+pub spec fn is_on_timetable(job: Job, tasks: [Task], time: Int) -> Bool {
+  task = tasks.get(job.task) else return false
+  since_first = job.release - (time + task.offset)
+  since_first >= 0
+    and since_first % task.period == 0
+    and job.deadline == job.release + (task.deadline else task.period)
+    and job.cost == task.cost
 }
 
 // When the last of these jobs ends, if the processor is free from `free_at` and they run one after
@@ -226,6 +246,21 @@ pub spec fn is_least_room(least: Int?, tasks: [Task], except: Int?) -> Bool {
 }
 
 // The rest is only for the proof.
+
+// These jobs keep the rules for a scheduler's order, wherever a restart moves them to.
+pub spec fn is_first_order(jobs: [Job], critical_count: Int, marks: [Bool]) -> Bool {
+  opaque
+
+  0 <= critical_count <= jobs.size == marks.size
+    and has_one_job_for_each_task(jobs)
+    and is_in_order(jobs[..critical_count])
+    and is_in_order(jobs[critical_count..])
+    and every at, job in jobs {
+      marks[job.task] == (at < critical_count)
+        and job.release <= max_ticks
+        and 1 <= job.deadline - job.release <= max_ticks
+    }
+}
 
 pub spec fn total_cost(jobs: [Job]) -> Int { jobs.sum(job => Int(job.cost)) }
 
