@@ -384,6 +384,9 @@ inline fn Scheduler.start(edit self, at: Size) -> Job {
   next = Job { ..job, release: job.release + period, deadline: job.deadline + period }
   end_of_kind = if at < @critical_count { @critical_count } else { @order.size }
   replace_in_order(edit @order[..end_of_kind], at, next)
+
+  // Without this step, it takes a long search to prove that each task still has one job.
+  prove every other in @order { other == next or (old @order).has(other) }
   @running = job
   job
 }
