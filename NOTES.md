@@ -51,6 +51,7 @@
 - A task's cost may exceed its deadline, and its deadline may exceed its period.
 - A clock that goes back isn't refused. Each decision is made for the time that it's given, and a job
   that has started never comes round again. Only a restart sets the timetable back.
+- A restart for a time in the past isn't refused, and each job released since that time still runs.
 - A pause that outlasts a simulated run is listed whole, but only its ticks before the end are counted.
 - A simulated run judges the jobs whose deadlines are at or before its end. One that hasn't started
   by then has missed.

@@ -98,6 +98,26 @@ of 1 ms, a job that takes 4.9 ms costs 6.
 demo/controller.stet is a car charger's main loop to start from, and demo/compare.stet simulates the
 same charger. Build one with `stet build demo/controller.stet -o tmp/controller`.
 
+## Restart the timetable
+The scheduler skips no release, so after a long standby it would work through every job that it slept
+past. **Restart it when you wake from standby, or when you set the clock,** before you ask again:
+```stet
+scheduler.restart(now)
+```
+Each task's next job is then released at that time plus its `offset`, and once in each `period` from
+there. The scheduler decides as a new one would, with every time moved later by the time that you gave.
+That may be any time from 0 to 2^60, before or after the last decision's, and only the last restart
+counts. Any pause or sleep that you were told of before no longer holds. A restart allocates nothing.
+
+Jobs that hadn't started are forgotten, even if they're critical, late or starving. **Forgotten jobs are
+counted nowhere,** so if some work has to be made up, keep track of it yourself. Simulated runs never
+restart.
+
+**Restart between jobs.** A job that is running isn't forgotten or interrupted, so `decide` returns
+`:busy` until you call `finish`. That job started before the new timetable was known, and can make a
+new job late, even a critical one. If you have to restart during a job, give a time by which it will
+be over.
+
 ## How it decides
 A critical job is more urgent than any ordinary one. Of two jobs of one kind, the more urgent is the
 one with the earlier deadline. The scheduler keeps each task's next job in that order, and walks it
@@ -127,14 +147,16 @@ Pausing doesn't guarantee that every deadline is met, so simulate your own tasks
 - A starving job ends up the most urgent ordinary one for good. Every other ordinary job then has to
   be over by the next critical release, so one that needs the time up to the cut-off starves too.
 - The lookahead for an ordinary job doesn't count the critical jobs that will run in between.
-- A late job still runs. After a stall, a task runs once for each release that it missed.
+- A late job still runs. After a stall, a task runs once for each release that it missed, unless you
+  restart.
 - A simulated job takes its whole cost. A real one that ends early changes what starts next, which
   can, rarely, lead to a miss that the simulation didn't show.
 
 ## What's proved
 **The scheduler.** These hold for every set of tasks and every call of `decide`, even if the clock
 goes back. Their terms are in rules.stet.
-- Once a job has started, no other starts, and no call changes the scheduler, until `finish`.
+- Once a job has started, no other starts until `finish`, even after a restart. Until then, no call but
+  `restart` changes the scheduler.
 - Every pause names an upcoming job that is more urgent than the held one, and ends by its release.
   The held job would still have been running when some more urgent one is released.
 - A job starts only if that's *safe* for each job in its lookahead. Either the lookahead shows that
@@ -143,8 +165,8 @@ goes back. Their terms are in rules.stet.
   it went next.
 - The job that starts is the candidate, as described above. So no ordinary job starts while a
   critical one is ready, or ends after the cut-off. A job that goes ahead of a more urgent ready one
-  is over by the next critical job's release. Each task's jobs start in turn, and none is repeated
-  or skipped.
+  is over by the next critical job's release. Between restarts, each task's jobs start in turn, and
+  none is repeated or skipped.
 - There are only two kinds of pause. In the first, starting the candidate isn't safe, and the
   lookahead shows the protected job late, which it may do with the pause too. The pause names the
   most urgent job for which a start one tick after `latest_safe_start` would be unsafe, and ends at
@@ -154,8 +176,12 @@ goes back. Their terms are in rules.stet.
 - A pause's `latest_safe_start` is exact. In the first kind, a start is safe at any time up to it,
   and at none after. In the second, that's so of ending by the cut-off.
 - There's a sleep only if no job is ready, and it ends at the next release.
-- `Scheduler(tasks)` and `decide` always end, and never panic. The first fails with `NoTasks` just
-  when there are none. `decide` and `finish` never allocate.
+- Whatever came before, a restart leaves the same next jobs as a new scheduler has, in the same order,
+  with their times moved later by the time given. It changes nothing else. After any calls at all,
+  each job that starts or is named by a pause is of the last restart's timetable. That claim is in
+  proved.stet.
+- `Scheduler(tasks)`, `decide` and `restart` always end, and never panic. The first fails with
+  `NoTasks` just when there are none. `decide`, `finish` and `restart` never allocate.
 
 **The simulation.** These hold for every set of tasks and every length of run. Their terms are in
 run_rules.stet.
@@ -191,6 +217,9 @@ a run that is proved to end may still take very long.
 - The report's text, line by line against the events, the scores and `too_long`. That includes that
   each miss in the table is shown exactly once in its section.
 - That `too_long` answers for 100,000 tasks within a second.
+- That each decision after a restart is a new scheduler's, with its times moved. The proofs cover the
+  jobs that a restart leaves and the rules for each decision, but don't compare two schedulers.
+- That a restart of a million tasks takes under a second.
 - That `play` hands its callback the events that `compare` keeps.
 - That marking every task critical changes no event and no score, and that no mark changes a
   warning.
@@ -200,7 +229,8 @@ a run that is proved to end may still take very long.
 - The demos.
 
 Decisions and runs are also compared with a plain scheduler's, on generated tasks of both kinds. For
-decisions, that includes sets of up to 300 tasks, times up to 2^60 and a clock that goes back.
+decisions, that includes sets of up to 300 tasks, times up to 2^60, a clock that goes back and
+restarts at any moment.
 
 **Checked at run time,** and tested: a time, period, cost or deadline that is out of range panics,
 and so does `finish` when no job is running.
