@@ -53,7 +53,9 @@ Task { name: "check", period: 20, cost: 2, deadline: 6, critical: true }
 **What it promises.** With the lookahead, a critical job that's on time when the critical tasks are
 simulated alone is also on time with any ordinary tasks beside them, however overloaded. Critical
 tasks can still make each other late, so simulate them alone too. The report's table has
-"(critical)" after their names.
+"(critical)" after their names. The promise is proved for simulated runs, where each job takes its
+whole cost. **When real jobs end early, one critical job can, rarely, make another late** though the
+simulation showed no miss.
 
 **What it costs.** A critical job goes before any ordinary one, however far off its own deadline is.
 An ordinary job that never fits between the critical ones never starts, and nor do its task's later
@@ -154,34 +156,38 @@ Pausing doesn't guarantee that every deadline is met, so simulate your own tasks
 
 ## What's proved
 **The scheduler.** These hold for every set of tasks and every call of `decide`, even if the clock
-goes back. Their terms are in rules.stet.
+goes back. They speak only of each task's *next job*, the first that hasn't started. That job is
+*upcoming* until its release, and then *ready*. The claims' terms are in rules.stet.
 - Once a job has started, no other starts until `finish`, even after a restart. Until then, no call but
   `restart` changes the scheduler.
 - Every pause names an upcoming job that is more urgent than the held one, and ends by its release.
-  The held job would still have been running when some more urgent one is released.
-- A job starts only if that's *safe* for each job in its lookahead. Either the lookahead shows that
-  job still on time, or the processor is free again before it, or any job ahead of it, is released.
-  No more urgent upcoming job, of either kind, is held up for so long that it would be late even if
-  it went next.
+  Had the held job started, it would have been running at some more urgent job's release.
+- A job starts only if that's *safe* for each job in its lookahead. That means that the lookahead
+  still shows that job on time, or else that neither it nor any job ahead of it has to wait.
+- A job never keeps a more urgent upcoming one, of either kind, waiting until it's too late for that
+  one to end on time. Other jobs may then go first, and still make it late.
 - The job that starts is the candidate, as described above. So no ordinary job starts while a
   critical one is ready, or ends after the cut-off. A job that goes ahead of a more urgent ready one
-  is over by the next critical job's release. Between restarts, each task's jobs start in turn, and
-  none is repeated or skipped.
-- There are only two kinds of pause. In the first, starting the candidate isn't safe, and the
-  lookahead shows the protected job late, which it may do with the pause too. The pause names the
-  most urgent job for which a start one tick after `latest_safe_start` would be unsafe, and ends at
-  the first release of a more urgent upcoming job.
-- In the second, ordinary jobs are ready but there's no candidate. The pause holds the most urgent
-  of them, names the next critical job, and ends at the first release of any upcoming job.
-- A pause's `latest_safe_start` is exact. In the first kind, a start is safe at any time up to it,
-  and at none after. In the second, that's so of ending by the cut-off.
+  is over by the next critical job's release.
+- Between restarts, each task's jobs start in turn, and none is early, repeated or skipped.
+- There are only two kinds of pause.
+  - *Starting the candidate isn't safe.* The pause names the job that needs the processor soonest, and
+    that the lookahead shows late if the candidate starts. It ends at the first release of a more
+    urgent upcoming job.
+  - *Ordinary jobs are ready, but there's no candidate.* The pause holds the most urgent of them,
+    names the next critical job, and ends at the first release of any upcoming job.
+- A pause's `latest_safe_start` is exact. It's the last start for the held job that would have been
+  safe, or in the second kind of pause, would have ended by the cut-off. It may be before that job's
+  release.
 - There's a sleep only if no job is ready, and it ends at the next release.
 - Whatever came before, a restart leaves the same next jobs as a new scheduler has, in the same order,
   with their times moved later by the time given. It changes nothing else. After any calls at all,
   each job that starts or is named by a pause is of the last restart's timetable. That claim is in
   proved.stet.
-- `Scheduler(tasks)`, `decide` and `restart` always end, and never panic. The first fails with
-  `NoTasks` just when there are none. `decide`, `finish` and `restart` never allocate.
+- Given values that are in range, `Scheduler(tasks)`, `decide` and `restart` always end, and never
+  panic. The first fails with `NoTasks` just when there are no tasks.
+- `decide`, `finish` and `restart` never allocate. The compiler checks that in this package's own
+  build. It doesn't check it again in your program, or for JavaScript.
 
 **The simulation.** These hold for every set of tasks and every length of run. Their terms are in
 run_rules.stet.
@@ -189,8 +195,8 @@ run_rules.stet.
   before the run's end, an event shows either a job running or a pause.
 - In the run with the lookahead, each start and each pause follows the rules above. The always-busy
   run never pauses, and starts the most urgent ready job as soon as the processor is free.
-- With the lookahead, a critical job that is due by the run's end is on time just if it's on time in
-  a run of the critical tasks alone. That's so for any number of tasks of each kind, however
+- With the lookahead, a critical job that is due by the run's end is on time if, and only if, it's on
+  time in a run of the critical tasks alone. That's so for any number of tasks of each kind, however
   overloaded. The claim is in proved.stet, and its proof is in isolation.stet.
 - Both runs are judged on the same jobs, which are those due by the end. A task's misses are exactly
   those of its jobs that no event shows finishing on time. The number of pauses and the ticks spent
@@ -209,9 +215,14 @@ run_rules.stet.
 
 **Where the proofs stop.** They don't say that deadlines are met, that a pause helps the job that it
 names, that pausing misses fewer deadlines, or that an ordinary job ever starts. They suppose that
-jobs keep to their costs, that your loop does what `decide` says, that memory doesn't run out, and
-that Stet's own libraries keep their claims. They don't cover the callback that you give `play`, and
-a run that is proved to end may still take very long.
+no job takes more than its cost, that your loop does what `decide` says, that memory doesn't run out,
+and that Stet's own libraries keep their claims. They don't cover the callback that you give `play`,
+and a run that is proved to end may still take very long.
+
+**A simulated run isn't proved to match your controller's.** It gives each job its whole cost, and
+waits out each pause. If your jobs end early, or you ask again during a pause, each decision still
+keeps the scheduler's rules, but you can miss a deadline that the simulation met. REVIEWS.md has an
+example of each.
 
 **Only tested:**
 - The report's text, line by line against the events, the scores and `too_long`. That includes that
