@@ -59,3 +59,89 @@ All calls were from a separate program that imports the package.
   the benchmark.
 - A day of the charger is compared and reported in about 2 s. Tasks that share one period take time
   by the square of their number: one period of 10,000 takes 0.14 s, and of 100,000 takes 13 s.
+
+## 2027-01-09, second review, at b1a88e3
+Two bugs, each of which stops an importer's release. No new wrong answer at run time. The code is
+unchanged since the first review, so its bug is still open. Tasks are written as above.
+
+### Bug 1: a controller that says `must not panic` can't be released
+**Input.** `stet release` of a new program that has added the package as README.md says:
+```stet
+must not panic
+
+import charger/idle { Scheduler, Task }
+
+fn main() {
+  var scheduler = Scheduler([Task { name: "billing", period: 40, cost: 8 }])
+  _ = scheduler.decide(0)
+}
+```
+**The right answer.** It's released. SPEC.md asks for low-level code that other programs import,
+README.md says that `decide` is proved never to panic, and this line is how a program rules out crashes.
+The same program is released with the package at db761b3, just before critical tasks were added.
+
+**What it did.** The release fails: "`decide` may panic ... It reaches an unproved guard at
+deps/charger.idle/idle.stet:216, and 2 other places that may panic". Neither `--thorough` nor
+`stet prove deps` helps. The weaker `must only panic explicitly` passes, and so does
+`claim never panics` on a function that calls `decide`. `must not panic` also refuses `compare`.
+No panic was seen.
+
+### Bug 2: a program that relies on the simulation's claims can't be released
+**Input.** `stet release` of another such program:
+```stet
+must terminate
+
+import charger/idle { Task }
+import charger/idle/simulation
+
+fn main() {
+  Console.print(simulation.compare([Task { name: "billing", period: 40, cost: 8 }], 80).report())
+}
+```
+**The right answer.** It's released, since README.md says that `compare` and `report` are proved
+always to end.
+
+**What it did.** The release fails: "the claim at deps/charger.idle/idle.stet:102 isn't proved". It
+also says of the loops at simulation.stet:82 and 144, "Can't prove that this loop ends ... Its author
+needs to fix it". `--thorough` doesn't help, and nor does `stet prove deps`, which itself passes. With
+no `must` line, a function of the importer's that claims just that `compare(tasks, 80).end` is 80 fails
+on the same claim. The program above also fails at db761b3, on other claims.
+
+### For the owner to decide
+These are more gaps that README.md or NOTES.md names or leaves open. Runs are of 10,000 ticks.
+
+8. **Should ordinary jobs run while a critical one is held?** They don't, so one critical job that fits
+   in no gap can stop all ordinary work. With check* (20, 2, 6, 0), poll* (20, 1, 5, 12), billing*
+   (1000, 15, -, 0) and current (25, 3, -, 2), the load is 29%, and `too_long` finds nothing. The
+   scheduler pauses for 8,358 ticks. All 399 jobs of current miss, as do all 10 of billing and 9
+   checks. Always-busy misses only 10 polls. Without billing's mark, current and check miss none.
+9. **Should README.md say how long to simulate?** A short run can hide lasting misses. (50, 16, -, 12),
+   (50, 12, -, 31), (20, 2, 3, 12) and (50, 9, -, 0) repeat every 100 ticks. For 200 ticks, twice that
+   cycle as in both of README.md's examples, the lookahead shows no miss and there's no warning. Its
+   first miss is at 262, and it then misses 585 of 1,098 jobs, where always-busy misses 300.
+10. **Should the cut-off hold a job when no critical one is at risk?** With (20, 2, 13, 17)\*,
+    (50, 1, -, 29)\* and (50, 5, 8, 23), half of the last task's jobs are late. None is with always-busy,
+    or without the marks. Of 69,544 random sets of both kinds that always-busy ran clean, the lookahead
+    spoiled 2,401, or 3.5%, none with a warning. Of 156,589 sets of one kind, it spoiled 11. README.md's
+    "rarely" is about only the lookahead's own pauses, and a reader may take it for all of them.
+11. **Should a clock that goes back be refused?** With no restart, it silently stops every task. Run
+    the demo charger up to 2^32 ms, and let a 32-bit timer wrap. `decide(2)` gives a sleep of 49 days,
+    with no safety check. README.md does say to extend such a timer.
+12. **Should README.md say which controllers can run this?** It says "a small controller", but
+    `stet doc LOW-LEVEL` says that Stet has no target yet for a microcontroller or any 32-bit processor.
+
+### Tried, with no fault found
+All calls were from separate programs that import the package, most through a Python build of one.
+- 200,000 whole reports, word for word against a model written from README.md and NOTES.md. They had
+  both kinds of task, duplicates, overloads, periods of 1, and runs of 0 and 1 ticks.
+- On the same sets, the misses don't change when every time is multiplied by up to 2^52 or moved to
+  near 2^60, or when a task is added that begins after the end. A longer run begins with the same events.
+- In 50,340 sets whose jobs each end early by a random amount, ordinary tasks never changed which
+  critical jobs were on time.
+- The demo charger misses nothing if it wakes up to 4 ticks late, or billing overruns by up to 6. Its
+  controller was run 200 times on the real clock.
+- A run to 2^60, 4,000 starving or held tasks, and names with line separators, direction marks or
+  100,000 characters. Each took under a second. Reporting a day of the demo charger takes 2.3 GB of
+  memory, though, and an overloaded day 5.8 GB.
+- `stet release` of the package itself passes. Importers build for C, JavaScript and Wasm, but those
+  builds weren't run.
