@@ -39,6 +39,57 @@ test "no ordinary job fills a pause that holds a critical one" {
     == ["0..4 hold meter for check (-3)", "4..6 check", "6..14 meter", "14..15 lamp"]
 }
 
+test "ordinary work goes on while a critical job that fits in no gap is held" {
+  tasks = [
+    critical("check", 20, 2, 6),
+    critical("poll", 20, 1, 5, offset: 12),
+    critical("billing", 1000, 15),
+    task("current", 25, 3, offset: 2),
+  ]
+
+  expect timeline(tasks, 30) == [
+    "0..2 check",
+    "2..5 current",
+    "5..12 hold billing for poll (1)",
+    "12..13 poll",
+    "13..20 hold billing for check (9)",
+    "20..22 check",
+    "22..27 hold billing for poll (21)",
+    "27..30 current",
+  ]
+
+  run = compare(tasks, 10_000).lookahead
+  expect run.score.pauses == 1090 and run.score.paused_ticks == 7158
+  expect misses(run) == [9, 0, 10, 0]
+}
+
+// At 0, the lookahead holds billing for the check.
+const held: List<Task> = [critical("check", 20, 2, 5, offset: 10), critical("billing", 100, 15)]
+
+test "an ordinary job that is over by the next critical release fills the wait" {
+  expect timeline(held + [task("log", 100, 10)], 27)
+    == ["0..10 log", "10..12 check", "12..27 billing"]
+}
+
+test "the most urgent ordinary job that fits is the one that fills the wait" {
+  expect timeline(held + [task("upload", 100, 11, 50), task("log", 100, 3)], 27)
+    == ["0..3 log", "3..10 hold billing for check (-2)", "10..12 check", "12..27 billing"]
+}
+
+test "a job doesn't fill the wait if its own lookahead holds it, and no other is then tried" {
+  tasks = held + [task("log", 100, 8), task("beep", 100, 1, 2, offset: 3)]
+  expect timeline(tasks, 10)
+    == ["0..3 hold billing for check (-2)", "3..4 beep", "4..10 hold billing for check (-2)"]
+  expect timeline(tasks + [task("blink", 400, 1)], 3) == ["0..3 hold billing for check (-2)"]
+}
+
+test "a job that fills the wait has to be over by a less urgent critical job's release too" {
+  tasks = held + [critical("audit", 200, 1, offset: 6)]
+  expect timeline(tasks + [task("log", 100, 8)], 10) == ["0..10 hold billing for check (-2)"]
+  expect timeline(tasks + [task("log", 100, 6)], 10)
+    == ["0..6 log", "6..10 hold billing for check (-2)"]
+}
+
 test "a pause for an ordinary job ends by the next critical job's release" {
   check = critical("check", 20, 2, 6, offset: 10)
   tasks = [check, task("billing", 100, 14), task("beep", 50, 1, 1, offset: 12)]
