@@ -2,7 +2,7 @@ import idle { Job, Span, Task, Time, max_ticks }
 import random
 import ../simulation { Run, compare }
 import ./plain { nth_job }
-import ./samples { Mix, crowded_tasks, gapped_tasks, random_tasks }
+import ./samples { Mix, crowded_tasks, gapped_tasks, held_tasks, random_tasks }
 
 fn task(name: Str, period: Span, cost: Span, deadline: Span? = none, offset: Time = 0) -> Task {
   Task { name, period, cost, deadline, offset }
@@ -219,7 +219,8 @@ test "the same critical jobs are on time with ordinary tasks as without" (seed: 
   var rng = random.new(seed)
   for round in 0..20 {
     sample = if round % 4 == 0 { crowded_tasks(edit rng, 12) } else { random_tasks(edit rng) }
-    for tasks in [Mix.mixed.marked(sample, edit rng), gapped_tasks(edit rng)] {
+    mixed = Mix.mixed.marked(sample, edit rng)
+    for tasks in [mixed, gapped_tasks(edit rng), held_tasks(edit rng)] {
       alone = tasks.filter(one => one.critical)
       if alone.is_empty() { continue }
       expect critical_on_time(tasks, end) == critical_on_time(alone, end)
@@ -257,6 +258,43 @@ fn check_overtakes(seed: u32) -> Int {
   }
 
   overtakes
+}
+
+test "no pause keeps an ordinary job waiting that would delay no other job" (seed: u32) {
+  _ = check_pauses(seed)
+}
+
+// Without this, a change to the samples could leave the test above with nothing to find.
+expect check_pauses(1) >= 100
+
+// Returns how many pauses held a critical job. Whatever a pause is for, on each of its ticks the
+// most urgent ready ordinary job would still be running at some other job's release.
+fn check_pauses(seed: u32) -> Int {
+  var rng = random.new(seed), critical_pauses = 0
+  for round in 0..20 {
+    tasks = if round % 2 == 0 { gapped_tasks(edit rng) } else { held_tasks(edit rng) }
+    var started = List.filled(tasks.size, 0)
+    for event in compare(tasks, 300).lookahead.events {
+      match event {
+        :ran(_, job) => started[job.task] += 1
+        :paused(start, pause) => {
+          jobs = List.filled_by(tasks.size, index => nth_job(tasks, index, started[index]))
+          for now in start..pause.until { expect not has_harmless_job(jobs, tasks, start, now) }
+          if tasks[pause.held.task].critical { critical_pauses += 1 }
+        }
+      }
+    }
+  }
+
+  critical_pauses
+}
+
+fn has_harmless_job(jobs: [Job], tasks: [Task], paused_at: Int, now: Int) -> Bool {
+  ready = jobs.filter(job => job.release <= now and not tasks[job.task].critical)
+  first = ready.min_by(job => rank(job, tasks)) else return false
+  jobs.all(
+    other => other == first or other.release <= paused_at or now + first.cost <= other.release
+  )
 }
 
 fn rank(job: Job, tasks: [Task]) -> (Bool, Int, Int, Int) {

@@ -1,7 +1,7 @@
 import idle { Decision, Pause, Scheduler, Task, Time, max_ticks }
 import random
 import ./plain { Plain, moved }
-import ./samples { Mix, Shape, crowded_tasks, extreme_time, gapped_tasks, random_tasks }
+import ./samples { Mix, Shape, crowded_tasks, extreme_time, gapped_tasks, held_tasks, random_tasks }
 
 // The caller is unruly: it asks early, late and in the middle of jobs, and its jobs take any time.
 test "every decision is the plain scheduler's" (seed: u32) {
@@ -28,6 +28,11 @@ test "so is every decision on large sets and times, with a clock that goes back"
 test "so is every decision in the gaps between critical jobs" (seed: u32) {
   var rng = random.new(seed)
   _ = check_decisions(gapped_tasks(edit rng), :small, edit rng)
+}
+
+test "so is every decision while a critical job is held" (seed: u32) {
+  var rng = random.new(seed)
+  _ = check_decisions(held_tasks(edit rng), :small, edit rng)
 }
 
 test "so is every decision on 300 tasks" {

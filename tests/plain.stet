@@ -23,8 +23,18 @@ pub fn Plain.decide(edit self, now: Int, looks_ahead: Bool = true) -> Decision {
   if not looks_ahead { return @start(ready) }
   upcoming = jobs.filter(job => job.release > now)
   critical = jobs.filter(job => @is_critical(job))
-  if @is_critical(ready) or critical.is_empty() {
+  if critical.is_empty() {
     return :pause(@hold(ready, upcoming, now) else return @start(ready))
+  }
+
+  if @is_critical(ready) {
+    pause = @hold(ready, upcoming, now) else return @start(ready)
+    gap_end = first_release(critical.filter(job => job.release > now))
+    ordinary = jobs.filter(job => not @is_critical(job))
+    filler = ordinary.first_where(job => job.release <= now and now + job.cost <= gap_end)
+    if filler is some(job) and @hold(job, upcoming, now) is none { return @start(job) }
+    until = first_release(ordinary.filter(job => job.release > now) + [pause.protects])
+    return :pause(Pause { ..pause, until: min(pause.until, until) })
   }
 
   next = critical.min_by(job => job.release) else panic("there is a critical job")

@@ -2,7 +2,7 @@ import idle { Job, NoTasks, Pause, Task, max_ticks }
 import random
 import ../simulation { Event, Policy, Run, Score, Tally, compare, play }
 import ./plain { Plain, nth_job }
-import ./samples { Mix, crowded_tasks, gapped_tasks, random_tasks, stretched }
+import ./samples { Mix, crowded_tasks, gapped_tasks, held_tasks, random_tasks, stretched }
 
 const billing = Task { name: "billing", period: 40, cost: 8 }
 const check = Task { name: "check", period: 20, cost: 2, deadline: 5, offset: 4 }
@@ -54,7 +54,7 @@ test "so do both runs of many tasks" (seed: u32) {
 
 test "so do both runs of tasks that have to fit between critical ones" (seed: u32) {
   var rng = random.new(seed)
-  tasks = gapped_tasks(edit rng)
+  tasks = if each(true, false) { gapped_tasks(edit rng) } else { held_tasks(edit rng) }
   both = compare(tasks, 300)
   expect both.lookahead == plain_run(tasks, :lookahead, 300)
   expect both.always_busy == plain_run(tasks, :always_busy, 300)

@@ -72,6 +72,15 @@ pub fn gapped_tasks(edit rng: random.Rng) -> List<Task> {
   })
 }
 
+// Adds a long critical task to those, whose jobs the lookahead often holds.
+pub fn held_tasks(edit rng: random.Rng) -> List<Task> {
+  var tasks = gapped_tasks(edit rng)
+  period = rng.between(60, 200)
+  long = Task { name: "long", period, cost: rng.between(8, 40), critical: true }
+  tasks.insert(rng.below(tasks.size + 1), long)
+  tasks
+}
+
 // The same task, in ticks that are `factor` times as short.
 pub fn stretched(task: Task, factor: Int) -> Task {
   Task {
