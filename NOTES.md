@@ -22,7 +22,8 @@
    of the task named with it, the second is late, under either scheduler.
 9. With the lookahead, a critical job that's on time when the critical tasks are simulated alone is
    also on time with any ordinary tasks beside them, however overloaded.
-10. A job that goes ahead of a more urgent ready one is over by the next critical job's release.
+10. A job that goes ahead of a more urgent ready one is over by the first release of any upcoming
+    critical job.
 11. If every task is critical, each decision, event and score is the same as if none were.
 12. After a restart, no forgotten job starts, or is named by a pause.
 13. After a restart, once no job is running, the scheduler decides as a new one would, with every time
@@ -31,8 +32,9 @@
 
 ## Other rules
 - Of two critical jobs that are released together, the more urgent is the next critical job.
-- If the lookahead holds the candidate, no other job is tried, even one that would fit. The pause's
-  latest safe start is then the lookahead's alone.
+- If the lookahead holds an ordinary candidate, no other job is tried, even one that would fit. The
+  pause's latest safe start is then the lookahead's alone.
+- While a critical job is held, no other critical job is tried, and the cut-off plays no part.
 - No line of the report but the table's shows that a task is critical.
 - When one pass can't tell whether a job is at risk, the scheduler pauses. So a pause may name a job
   that was never at risk, or one that is late anyway.

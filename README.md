@@ -57,10 +57,11 @@ tasks can still make each other late, so simulate them alone too. The report's t
 whole cost. **When real jobs end early, one critical job can, rarely, make another late** though the
 simulation showed no miss.
 
-**What it costs.** A critical job goes before any ordinary one, however far off its own deadline is.
-An ordinary job that never fits between the critical ones never starts, and nor do its task's later
-jobs. So **an ordinary task can starve, even with no warning, and only simulating shows it.** Look
-for "never started" in the report. The warnings below take no account of the mark.
+**What it costs.** A critical job goes before any ordinary one, however far off its own deadline is,
+unless it has to wait anyway. An ordinary job that never fits between the critical ones never starts,
+and nor do its task's later jobs. So **an ordinary task can starve, even with no warning, and only
+simulating shows it.** Look for "never started" in the report. The warnings below take no account of
+the mark.
 
 ## Find the tasks that fit in no gap
 The *room* that a task leaves is the longest job that can run between two of its jobs in a row, with
@@ -128,13 +129,17 @@ the upcoming jobs of the candidate's kind that are more urgent. It plays them ou
 waiting for its release, and so finds the candidate's latest safe start. If that has passed, the
 scheduler pauses until the first release of any more urgent upcoming job.
 
-While a critical job is ready, ordinary ones play no part. Otherwise the *next critical job* is the
-one released first. Its *cut-off* is the latest start at which it would end by its deadline, by
-every other critical task's next release and by its own task's following one, but is never before
-its own release. If the most urgent ready job would end after the cut-off, the candidate is the most
-urgent ready one that would be over by the next critical job's release. If there's none, the
-scheduler pauses until any upcoming job is released, even where the critical job wouldn't itself
-have been late.
+While the lookahead holds a critical job, an ordinary one may fill the wait. The *filler* is the most
+urgent ready ordinary job that would be over by the first release of any upcoming critical job. It
+starts if its own lookahead allows it, and no other is tried. Otherwise the pause holds the critical
+job, and ends sooner if an upcoming ordinary job is released first.
+
+If no critical job is ready, the *next critical job* is the one released first. Its *cut-off* is the
+latest start at which it would end by its deadline, by every other critical task's next release and by
+its own task's following one, but is never before its own release. If the most urgent ready job would
+end after the cut-off, the candidate is the most urgent ready one that would be over by the next
+critical job's release. If there's none, the scheduler pauses until any upcoming job is released, even
+where the critical job wouldn't itself have been late.
 
 A decision takes about 7 ns with 4 tasks, 70 ns with 64 and 1 µs with 1,024, on an x86-64 server
 (bench/main.stet).
@@ -236,7 +241,7 @@ example of each.
   warning.
 - That with one job for each task and no critical ones, no job is late after waiting for a less
   urgent one. That includes jobs that start and end between ticks, if their costs have the extra
-  tick. With such jobs, no critical one is late after waiting for an ordinary one.
+  tick. With such jobs, the same critical ones are late as without the ordinary ones.
 - The demos.
 
 Decisions and runs are also compared with a plain scheduler's, on generated tasks of both kinds. For

@@ -217,7 +217,8 @@ pub inline fn Scheduler.decide(edit self, now: Time) -> Decision {
     if job.release <= now {
       proof rules.passed_are_more_urgent(queue.critical, at, now)
       proof filter_all(@order[..at], other => other.release > now)
-      return @start_or_hold(at, critical, now)
+      decision = @start_or_hold(at, critical, now)
+      return if decision is :pause(pause) { @fill_or_pause(pause, now) } else { decision }
     }
 
     if job.release < critical.next_release { next = at }
@@ -320,6 +321,31 @@ inline fn Scheduler.start_or_hold(
   proof rules.tightest_is_harmed(lookahead.jobs, now, @order[lookahead.tightest], now + held.cost)
   until = min(lookahead.next_release, pause_ends_by)
   :pause(Pause { held, latest_safe_start, protects: @order[lookahead.tightest], until })
+}
+
+// While a critical job is held, an ordinary one may start if it's over by the first release of any
+// upcoming critical job. Only the most urgent such job is tried.
+fn Scheduler.fill_or_pause(edit self, pause: Pause, now: Time) -> Decision {
+  // This only saves time.
+  if @critical_count == @order.size { return :pause(pause) }
+
+  var ends_by = Int.max_value()
+  for job in @order[..@critical_count] {
+    if job.release > now { ends_by = min(ends_by, job.release) }
+  }
+
+  var ordinary = Lookahead(now), has_tried = false
+  for at in @critical_count..@order.size {
+    job = @order[at]
+    if job.release > now {
+      ordinary.add(job, at)
+    } else if not has_tried and now + job.cost <= ends_by {
+      if now + job.cost <= ordinary.needed_by { return :run(@start(at)) }
+      has_tried = true
+    }
+  }
+
+  :pause(Pause { ..pause, until: min(pause.until, ordinary.next_release) })
 }
 
 // Starts the most urgent job that is ready, whatever is about to be released.

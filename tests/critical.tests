@@ -33,10 +33,10 @@ test "a critical job goes first, and isn't held for an ordinary one" {
   expect misses(run) == [0, 1, 1]
 }
 
-test "no ordinary job fills a pause that holds a critical one" {
+test "a held critical job starts at the same time when an ordinary one fills its wait" {
   tasks = [critical("check", 20, 2, 3, offset: 4), critical("meter", 50, 8), task("lamp", 50, 1)]
   expect timeline(tasks, 20)
-    == ["0..4 hold meter for check (-3)", "4..6 check", "6..14 meter", "14..15 lamp"]
+    == ["0..1 lamp", "1..4 hold meter for check (-3)", "4..6 check", "6..14 meter"]
 }
 
 test "ordinary work goes on while a critical job that fits in no gap is held" {
@@ -228,7 +228,7 @@ test "the same critical jobs are on time with ordinary tasks as without" (seed: 
   }
 }
 
-test "a job that goes ahead of a more urgent ready one is over by every critical release" (
+test "a job that goes ahead of a more urgent ready one is over by the next critical release" (
   seed: u32,
 ) {
   _ = check_overtakes(seed)
@@ -240,16 +240,16 @@ expect check_overtakes(1) >= 20
 // Returns how many jobs went ahead. It looks only at the events, as a user who doubted them would.
 fn check_overtakes(seed: u32) -> Int {
   var rng = random.new(seed), overtakes = 0
-  for _ in 0..20 {
-    tasks = gapped_tasks(edit rng)
+  for round in 0..40 {
+    tasks = if round % 2 == 0 { gapped_tasks(edit rng) } else { held_tasks(edit rng) }
     var started = List.filled(tasks.size, 0)
     for event in compare(tasks, 300).lookahead.events {
       :ran(start, job) = event else continue
       jobs = List.filled_by(tasks.size, index => nth_job(tasks, index, started[index]))
-      critical_jobs = jobs.filter(other => tasks[other.task].critical)
+      upcoming = jobs.filter(other => tasks[other.task].critical and other.release > start)
       if jobs.any(other => other.release <= start and rank(other, tasks) < rank(job, tasks)) {
-        expect not critical_jobs.is_empty()
-        expect critical_jobs.all(other => start + job.cost <= other.release)
+        expect not upcoming.is_empty()
+        expect upcoming.all(other => start + job.cost <= other.release)
         overtakes += 1
       }
 
@@ -271,7 +271,7 @@ expect check_pauses(1) >= 100
 // most urgent ready ordinary job would still be running at some other job's release.
 fn check_pauses(seed: u32) -> Int {
   var rng = random.new(seed), critical_pauses = 0
-  for round in 0..20 {
+  for round in 0..40 {
     tasks = if round % 2 == 0 { gapped_tasks(edit rng) } else { held_tasks(edit rng) }
     var started = List.filled(tasks.size, 0)
     for event in compare(tasks, 300).lookahead.events {

@@ -8,7 +8,7 @@ const tenths = 10
 // A task that is released once. It `takes` that many tenths, and its other times are in ticks.
 data Work { takes: Int, release: Int, due: Int, critical: Bool = false }
 
-data Finished { job: Job, at: Int }
+data Finished { job: Job, began: Int, at: Int }
 
 fn Finished.is_late(self) -> Bool { @at > @job.deadline * tenths }
 
@@ -29,9 +29,10 @@ fn run_in_real_time(works: [Work]) -> List<Finished> {
   while finished.size < works.size {
     match scheduler.decide(real_time / tenths) {
       :run(job) => {
+        began = real_time
         real_time += works[job.task].takes
         scheduler.finish()
-        finished.push(Finished { job, at: real_time })
+        finished.push(Finished { job, began, at: real_time })
       }
       :pause(pause) => real_time = pause.until * tenths
       :sleep(until) => real_time = until * tenths
@@ -74,16 +75,23 @@ test "in real time, no job is late after waiting for a less urgent one" (seed: u
   }
 }
 
-test "in real time, no critical job is late after waiting for an ordinary one" (seed: u32) {
+// An ordinary job that begins after a critical one's release is only filling that one's wait.
+test "in real time, no critical job is late because of an ordinary one" (seed: u32) {
   var rng = random.new(seed)
   for _ in 0..50 {
     works = random_works(edit rng).map(work => Work { ..work, critical: rng.below(2) == 0 })
     finished = run_in_real_time(works)
-    for index, one in finished {
-      blockers = finished[..index].filter(
-        other => not works[other.job.task].critical and other.at > one.job.release * tenths
+    critical = finished.filter(one => works[one.job.task].critical)
+    if critical.is_empty() { continue }
+    for one in critical {
+      blockers = finished.filter(
+        other => not works[other.job.task].critical
+          and other.began < one.job.release * tenths < other.at
       )
-      if works[one.job.task].critical { expect not one.is_late() or blockers.is_empty() }
+      expect not one.is_late() or blockers.is_empty()
     }
+
+    alone = run_in_real_time(works.filter(work => work.critical))
+    expect critical.map(one => one.is_late()) == alone.map(one => one.is_late())
   }
 }
