@@ -1,5 +1,8 @@
 // A controller may ask again while it waits, as after an interrupt.
 import idle { Decision, Job, Pause, Scheduler, Task }
+import random
+import ../simulation { Event, compare }
+import ./samples { Mix, gapped_tasks, held_tasks, random_tasks }
 
 const tasks: List<Task> = [
   Task { name: "check", period: 20, cost: 2, deadline: 5, offset: 9, critical: true },
@@ -61,4 +64,44 @@ test "asking for a time before a pause, or from its end on, cancels it" {
   }
 
   expect scheduler.decide(3) is :run(Job { task: 3, .. })
+}
+
+test "however often a controller asks while it waits, it gets the simulated run" (seed: u32) {
+  var rng = random.new(seed)
+  for _ in 0..10 {
+    mixed = Mix.mixed.marked(random_tasks(edit rng), edit rng)
+    for sample in [mixed, gapped_tasks(edit rng), held_tasks(edit rng)] {
+      expect impatient_run(sample, 200, edit rng) == compare(sample, 200).lookahead.events
+    }
+  }
+}
+
+// Waits out each job's cost. In each pause or sleep, it asks again for any of its times.
+fn impatient_run(sample: [Task], end: Int, edit rng: random.Rng) -> List<Event> {
+  var scheduler = Scheduler(sample), now = 0, events = List<Event>()
+  while now < end {
+    decision = scheduler.decide(now)
+    until = match decision {
+      :run(job) => {
+        events.push(:ran(now, job))
+        scheduler.finish()
+        now += job.cost
+        continue
+      }
+      :pause(pause) => {
+        events.push(:paused(now, pause))
+        pause.until
+      }
+      :sleep(time) => time
+      :busy(_) => panic("each job is finished before the next decision")
+    }
+
+    for _ in 0..rng.below(6) {
+      expect scheduler.decide(rng.between(now, until - 1)) == decision
+    }
+
+    now = until
+  }
+
+  events
 }

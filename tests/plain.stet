@@ -1,8 +1,15 @@
 // A slow and obvious scheduler, for the tests to compare with. It keeps no order, and works
-// everything out again for each decision.
+// everything out again for each new decision.
 import idle { Decision, Job, Pause, Task }
 
-pub type Plain { tasks: List<Task>, started: List<Int>, running: Job? = none, origin: Int = 0 }
+pub type Plain {
+  tasks: List<Task>,
+  started: List<Int>,
+  running: Job? = none,
+  origin: Int = 0,
+  // The last new decision since any restart, and the time that it was for.
+  last: (Int, Decision)? = none,
+}
 
 pub fn Plain.new(tasks: [Task]) -> Plain { Plain { tasks, started: List.filled(tasks.size, 0) } }
 
@@ -11,10 +18,18 @@ pub fn Plain.finish(edit self) { @running = none }
 pub fn Plain.restart(edit self, time: Int) {
   @started.fill(0)
   @origin = time
+  @last = none
 }
 
 pub fn Plain.decide(edit self, now: Int, looks_ahead: Bool = true) -> Decision {
   if @running is some(job) { return :busy(job) }
+  if @last is some((start, :pause(pause))) and start <= now < pause.until { return :pause(pause) }
+  decision = @work_out(now, looks_ahead)
+  @last = (now, decision)
+  decision
+}
+
+fn Plain.work_out(edit self, now: Int, looks_ahead: Bool) -> Decision {
   jobs = List
     .filled_by(@tasks.size, index => moved(nth_job(@tasks, index, @started[index]), @origin))
     .sorted_by(job => (not @is_critical(job), job.deadline, job.release, job.task))
