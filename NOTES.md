@@ -28,7 +28,11 @@
 12. After a restart, no forgotten job starts, or is named by a pause.
 13. After a restart, once no job is running, the scheduler decides as a new one would, with every time
     moved later by the last restart's time.
-14. A restart allocates nothing.
+14. A decision or a restart allocates nothing.
+15. Asking again for any time within a pause gives that same pause, unless a restart or a decision for
+    some other time has cancelled it.
+16. A controller that waits out each job's cost, and is never late to ask, starts the same jobs at the
+    same times as the simulated run, however often it asks in a pause or a sleep.
 
 ## Other rules
 - Of two critical jobs that are released together, the more urgent is the next critical job.
@@ -51,8 +55,9 @@
 - If the lookahead shows an upcoming job late even with the processor left idle, no less urgent job may
   delay it, or the jobs ahead of it, at all. It may yet fit in a gap, though the pause may not help.
 - A task's cost may exceed its deadline, and its deadline may exceed its period.
-- A clock that goes back isn't refused. Each decision is made for the time that it's given, and a job
-  that has started never comes round again. Only a restart sets the timetable back.
+- A clock that goes back isn't refused. Outside a pause, each decision is made for the time that it's
+  given, and a job that has started never comes round again. Only a restart sets the timetable back.
+- A pause starts at the time that it was first given for. Asking again doesn't move that start.
 - A restart for a time in the past isn't refused, and each job released since that time still runs.
 - A pause that outlasts a simulated run is listed whole, but only its ticks before the end are counted.
 - A simulated run judges the jobs whose deadlines are at or before its end. One that hasn't started

@@ -91,8 +91,11 @@ loop call `scheduler.decide(now)`.
 | `:sleep(until)` | Wait until then. No job is ready. |
 | `:busy(job)` | Start nothing, since `finish` hasn't been called for this job. |
 
-It's safe to ask early, as after an interrupt. Times are in ticks of any length, from 0 to 2^60, so
-extend a timer that wraps.
+It's safe to ask early in a pause or a sleep, as after an interrupt. Asking again for any time from a
+pause's start until just before its end gives that same pause. A restart cancels the pause. So does
+asking for any other time, which is decided afresh.
+
+Times are in ticks of any length, from 0 to 2^60, so extend a timer that wraps.
 
 A cost counts from the reading that you gave `decide`, and a clock reads up to a tick behind. So take
 the job's longest time with your loop's own overhead, round it up, and **add one tick**. With ticks

@@ -64,6 +64,9 @@ pub data Pause {
   until: Int,
 }
 
+// A pause, and the time that it was decided for.
+internal data Paused { start: Time, pause: Pause }
+
 pub type Decision =
   // Run this job to its end, and then call `finish`.
   | run(Job)
@@ -88,6 +91,8 @@ pub type Scheduler {
   pub readonly order: List<Job>,
   pub readonly critical_count: Size,
   pub readonly running: Job?,
+  // The last decision, if it was a pause and there has been no restart since.
+  internal readonly paused: Paused?,
   // The order as it was made, so that a restart has nothing to sort. Without the Box, a long
   // simulated run takes about 2% longer.
   internal readonly first_order: Box<List<Job>>,
@@ -146,6 +151,7 @@ pub fn Scheduler.new(tasks: [Task]) -> Scheduler fails NoTasks {
     order,
     critical_count,
     running: none,
+    paused: none,
     first_order: Box.of(order),
     marks: proof_only(tasks.map(task => task.critical)),
   }
@@ -153,7 +159,10 @@ pub fn Scheduler.new(tasks: [Task]) -> Scheduler fails NoTasks {
 
 // Starts the most urgent job that is ready, unless that would make a more urgent one late. An
 // ordinary job also has to end by the next critical job's cut-off, or else a shorter one may go
-// ahead of it. Only :run changes the scheduler, so it's safe to ask early or to ask again.
+// ahead of it. One may also fill the wait of a critical job that is held.
+//
+// Asking again for any time within a pause gives that same pause, so it's safe to ask early. Any
+// other time cancels the pause, and is decided afresh.
 // Without `inline`, a long simulated run takes about 25% longer.
 pub inline fn Scheduler.decide(edit self, now: Time) -> Decision {
   claim never panics
@@ -204,6 +213,18 @@ pub inline fn Scheduler.decide(edit self, now: Time) -> Decision {
   claim if result is :sleep(until) { until > now and rules.is_next_release(until, @order) }
 
   if @running is some(job) { return :busy(job) }
+  if @paused is some(Paused { start, pause }) and start <= now < pause.until {
+    return :pause(pause)
+  }
+
+  @paused = none
+  decision = @decide_afresh(now)
+  if decision is :pause(pause) { @paused = Paused { start: now, pause } }
+  decision
+}
+
+inline fn Scheduler.decide_afresh(edit self, now: Time) -> Decision {
+  spec queue = (old self).queue()
 
   // Every job ahead of the first ready one is upcoming and more urgent. Of those passed so far,
   // `next` is the one that is released first, and `second_release` is the first of the others'.
@@ -389,15 +410,16 @@ pub fn Scheduler.finish(edit self) {
   @running = none
 }
 
-// Forgets every job that hasn't started, and releases each task's next one at `time` plus its
-// offset. A job that is running isn't forgotten, so nothing else starts until `finish`.
+// Forgets any pause and every job that hasn't started, and releases each task's next one at `time`
+// plus its offset. A job that is running isn't forgotten, so nothing else starts until `finish`.
 pub fn Scheduler.restart(edit self, time: Time) {
   claim never panics
   claim never allocates
   claim terminates
   claim rules.are_moved(@first_order, @order, time)
-  claim identical(self, Scheduler { ..old self, order: @order })
+  claim identical(self, Scheduler { ..old self, order: @order, paused: none })
 
+  @paused = none
   for at, job in @first_order {
     @order[at] = Job { ..job, release: job.release + time, deadline: job.deadline + time }
   }
