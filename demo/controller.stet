@@ -1,9 +1,14 @@
 // The charger's main loop, on the real clock, for its first 50 ms.
 import clock
-import idle { Scheduler, Time }
+import idle { Job, Scheduler, Time }
 import ./charger { Chore }
 
 fn main() {
+  // This stands in for each job's work. Like a real job, it takes less than its cost.
+  control(job => { _ = Timer.sleep(Duration.from_ms(job.cost - 1)) })
+}
+
+fn control(work: fn(Job)) {
   var scheduler = Scheduler(charger.tasks())
   boot = Clock.monotonic()
   loop {
@@ -12,7 +17,7 @@ fn main() {
     match scheduler.decide(now) {
       :run(job) => {
         Console.print("{now} ms: {Chore.all[job.task].name}")
-        sleep_until(boot, now + job.cost)  // This stands in for the job's work.
+        work(job)
         scheduler.finish()
       }
       :pause(pause) => {
