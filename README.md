@@ -54,8 +54,7 @@ Task { name: "check", period: 20, cost: 2, deadline: 6, critical: true }
 simulated alone is also on time with any ordinary tasks beside them, however overloaded. Critical
 tasks can still make each other late, so simulate them alone too. The report's table has
 "(critical)" after their names. The promise is proved for simulated runs, where each job takes its
-whole cost. **When real jobs end early, one critical job can, rarely, make another late** though the
-simulation showed no miss.
+whole cost. **To get the same run, your controller has to wait out each job's cost** (see "Run them").
 
 **What it costs.** A critical job goes before any ordinary one, however far off its own deadline is,
 unless it has to wait anyway. An ordinary job that never fits between the critical ones never starts,
@@ -86,10 +85,15 @@ loop call `scheduler.decide(now)`.
 
 | It returns | You |
 |-|-|
-| `:run(job)` | Run the task at position `job.task` to its end, and call `scheduler.finish()`. |
+| `:run(job)` | Run the task at position `job.task` to its end, call `scheduler.finish()`, and wait until `now + job.cost`. |
 | `:pause(pause)` | Wait until `pause.until`. `pause.held` is ready, but would endanger `pause.protects`. |
 | `:sleep(until)` | Wait until then. No job is ready. |
 | `:busy(job)` | Start nothing, since `finish` hasn't been called for this job. |
+
+**Wait out each job's whole cost before you ask again,** even if the job ends early or an interrupt
+wakes you. A controller that does so, and is never late to ask, gets the simulated run: it starts the
+same jobs at the same times. **One that asks sooner may not,** and can miss a deadline that the
+simulation met, even a critical one.
 
 It's safe to ask early in a pause or a sleep, as after an interrupt. Asking again for any time from a
 pause's start until just before its end gives that same pause. A restart cancels the pause. So does
@@ -159,8 +163,6 @@ Pausing doesn't guarantee that every deadline is met, so simulate your own tasks
 - The lookahead for an ordinary job doesn't count the critical jobs that will run in between.
 - A late job still runs. After a stall, a task runs once for each release that it missed, unless you
   restart.
-- A simulated job takes its whole cost. A real one that ends early changes what starts next, which
-  can, rarely, lead to a miss that the simulation didn't show.
 
 ## What's proved
 **The scheduler.** These hold for every set of tasks and every call of `decide`, even if the clock
@@ -227,12 +229,9 @@ no job takes more than its cost, that your loop does what `decide` says, that me
 and that Stet's own libraries keep their claims. They don't cover the callback that you give `play`,
 and a run that is proved to end may still take very long.
 
-**A simulated run isn't proved to match your controller's.** It gives each job its whole cost, and
-waits out each pause. If your jobs end early, or you ask again during a pause, each decision still
-keeps the scheduler's rules, but you can miss a deadline that the simulation met. REVIEWS.md has an
-example of each.
-
 **Only tested:**
+- That a controller which waits out each job's cost, and is never late to ask, gets the simulated run,
+  however often it asks in a pause or a sleep.
 - The report's text, line by line against the events, the scores and `too_long`. That includes that
   each miss in the table is shown exactly once in its section.
 - That `too_long` answers for 100,000 tasks within a second.

@@ -19,6 +19,9 @@ fn control(work: fn(Job)) {
         Console.print("{now} ms: {Chore.all[job.task].name}")
         work(job)
         scheduler.finish()
+
+        // Asking before the job's whole cost is up could lead to a miss that no simulation shows.
+        sleep_until(boot, now + job.cost)
       }
       :pause(pause) => {
         Console.print("{now} ms: pause for {Chore.all[pause.protects.task].name}")

@@ -1,4 +1,5 @@
-// A controller may ask again while it waits, as after an interrupt.
+// When a controller asks. It may ask again in a pause or a sleep, as after an interrupt, but has to
+// wait out each job's cost.
 import idle { Decision, Job, Pause, Scheduler, Task }
 import random
 import ../simulation { Event, compare }
@@ -104,4 +105,49 @@ fn impatient_run(sample: [Task], end: Int, edit rng: random.Rng) -> List<Event> 
   }
 
   events
+}
+
+test "a controller whose jobs end early gets the simulated run if it waits out their costs" {
+  sample = [
+    Task { name: "a", period: 100, cost: 10, deadline: 84, offset: 8, critical: true },
+    Task { name: "b", period: 100, cost: 9, offset: 6, critical: true },
+    Task { name: "c", period: 10, cost: 4, offset: 2, critical: true },
+    Task { name: "d", period: 40, cost: 11, deadline: 19, offset: 5, critical: true },
+  ]
+
+  simulated = compare(sample, 10_000).lookahead.events.filter(event => event is :ran(_, _))
+  patient = run_a_tick_short(sample, waits_out_cost: true)
+  expect patient == simulated
+  expect late_tasks(patient) == []
+
+  // This is the limit that README.md gives.
+  expect late_tasks(run_a_tick_short(sample, waits_out_cost: false)) == List.filled(50, 3)
+}
+
+// Returns the jobs that start in 10,000 ticks, if each takes a tick less than its cost.
+fn run_a_tick_short(sample: [Task], waits_out_cost: Bool) -> List<Event> {
+  var scheduler = Scheduler(sample), now = 0, events = List<Event>()
+  while now < 10_000 {
+    match scheduler.decide(now) {
+      :run(job) => {
+        events.push(:ran(now, job))
+        now += job.cost - 1
+        scheduler.finish()
+        if waits_out_cost { now += 1 }
+      }
+      :pause(pause) => now = pause.until
+      :sleep(until) => now = until
+      :busy(_) => panic("each job is finished before the next decision")
+    }
+  }
+
+  events
+}
+
+// The task of each job that is late even though it's a tick short.
+fn late_tasks(events: [Event]) -> List<Int> {
+  events.filter_map(event => {
+    :ran(start, job) = event else return none
+    if start + job.cost - 1 > job.deadline { Int(job.task) } else { none }
+  })
 }
