@@ -1,12 +1,5 @@
 # Notes
 
-## Open question
-- What should a restart do while a job is running? The ticket says that the scheduler then decides as
-  a new one would, "whatever came before", but a new one would start a second job, against rule 1. So
-  the timetable restarts, and `decide` still answers `:busy` until `finish`. The running job was
-  judged against the old timetable, so it can make a new job late, even a critical one. The other
-  choice is to refuse such a restart.
-
 ## Rules that must always hold
 1. A started job is never interrupted by another job, even after a restart.
 2. Every deliberate pause names the upcoming job it protects, and ends by that job's release.
