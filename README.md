@@ -172,18 +172,21 @@ goes back. They speak only of each task's *next job*, the first that hasn't star
   `restart` changes the scheduler.
 - Every pause names an upcoming job that is more urgent than the held one, and ends by its release.
   Had the held job started, it would have been running at some more urgent job's release.
+- Asking again for a time within a pause gives that same pause, and changes nothing.
 - A job starts only if that's *safe* for each job in its lookahead. That means that the lookahead
   still shows that job on time, or else that neither it nor any job ahead of it has to wait.
 - A job never keeps a more urgent upcoming one, of either kind, waiting until it's too late for that
   one to end on time. Other jobs may then go first, and still make it late.
-- The job that starts is the candidate, as described above. So no ordinary job starts while a
-  critical one is ready, or ends after the cut-off. A job that goes ahead of a more urgent ready one
-  is over by the next critical job's release.
+- The job that starts is the candidate or, while the lookahead holds a critical one, the filler, as
+  described above. So no other ordinary job starts while a critical one is ready, or ends after the
+  cut-off. A job that goes ahead of a more urgent ready one is over by the first release of any
+  upcoming critical job.
 - Between restarts, each task's jobs start in turn, and none is early, repeated or skipped.
-- There are only two kinds of pause.
+- There are only two kinds of pause. Each is judged at its start.
   - *Starting the candidate isn't safe.* The pause names the job that needs the processor soonest, and
     that the lookahead shows late if the candidate starts. It ends at the first release of a more
-    urgent upcoming job.
+    urgent upcoming job. If it holds a critical job, it ends at any sooner release of an upcoming
+    ordinary one, and there's no filler that is safe to start.
   - *Ordinary jobs are ready, but there's no candidate.* The pause holds the most urgent of them,
     names the next critical job, and ends at the first release of any upcoming job.
 - A pause's `latest_safe_start` is exact. It's the last start for the held job that would have been

@@ -108,6 +108,10 @@ pub type Scheduler {
   claim rules.is_in_order(@order[@critical_count..])
   claim every job in @order { 1 <= job.deadline - job.release <= max_ticks }
   claim rules.is_first_order(@first_order, @critical_count, @marks)
+  // A pause that is kept is the one that the rules call for at its start.
+  claim if @paused is some(kept) {
+    @running is none and rules.is_right_pause(kept.pause, @queue(), kept.start)
+  }
   // Nothing that came before has any effect on a restart.
   claim every pub method {
     @first_order == old @first_order and @critical_count == old @critical_count
@@ -129,6 +133,13 @@ internal spec fn Scheduler.queue(self) -> rules.Queue {
   }
 }
 
+// The scheduler is as it was `before`, except that `job` is running and its task has moved on.
+spec fn Scheduler.has_started(self, job: Job, before: Scheduler) -> Bool {
+  identical(self, Scheduler { ..before, order: @order, running: job })
+    and @periods.get(job.task) is some(period)
+    and rules.moves_on(before.order, @order, job, period)
+}
+
 // This is the scheduler's only call that allocates.
 pub fn Scheduler.new(tasks: [Task]) -> Scheduler fails NoTasks {
   claim never panics
@@ -136,6 +147,7 @@ pub fn Scheduler.new(tasks: [Task]) -> Scheduler fails NoTasks {
   claim fails == tasks.is_empty()
   claim if succeeds {
     result.running is none
+      and result.paused is none
       and result.first_order == result.order
       and result.periods == tasks.map(task => task.period)
       and result.marks == tasks.map(task => task.critical)
@@ -171,22 +183,32 @@ pub inline fn Scheduler.decide(edit self, now: Time) -> Decision {
 
   // A started job is never interrupted.
   claim if old @running is some(job) { result == :busy(job) } else { result is not :busy(_) }
-  claim if result is :run(job) { @running == job } else { identical(self, old self) }
+  claim if result is :run(job) {
+    @running == job
+  } else {
+    identical(self, Scheduler { ..old self, paused: @paused })
+  }
 
   spec queue = (old self).queue()
+
+  // Asking again within a pause gives that same pause. Any other time is decided afresh.
+  claim if old @paused is some(kept) and kept.start <= now < kept.pause.until {
+    result == :pause(kept.pause) and identical(self, old self)
+  } else if result is :pause(pause) {
+    @paused == Paused { start: now, pause } and rules.is_right_pause(pause, queue, now)
+  } else {
+    @paused is none
+  }
 
   // Jobs start in turn, and none is early, repeated or skipped.
   claim @periods == old @periods and @marks == old @marks
   claim if result is :run(job) {
-    rules.is_candidate(job, queue, now)
-      and rules.moves_on(old @order, @order, job, @periods[job.task])
+    job.release <= now and rules.moves_on(old @order, @order, job, @periods[job.task])
   }
 
-  // A job never starts if the lookahead shows that it would make a more urgent one late.
-  claim if result is :run(job) {
-    rules.is_safe_start(rules.lookahead_for(job, queue, now), job, now)
-  }
-
+  // Only the candidate or the filler starts, and never if the lookahead shows that it would make a
+  // more urgent job late.
+  claim if result is :run(job) { rules.may_start(job, queue, now) }
   claim if result is :run(job) {
     every other in old @order {
       if other.release > now { not rules.shuts_out(job, now, other, queue) }
@@ -195,20 +217,14 @@ pub inline fn Scheduler.decide(edit self, now: Time) -> Decision {
     if result is :run(job) { rules.shuts_out_none(job, queue, now) }
   }
 
-  // A job that goes ahead of a more urgent ready one is over by the next critical job's release.
+  // A job that goes ahead of a more urgent ready one is over by the next critical release.
   claim if result is :run(job) {
     rules.is_most_urgent_ready(job, rules.contenders(queue, now), now)
-      or (queue.critical.size > 0 and rules.is_by_every_release(now + job.cost, queue.critical))
+      or (queue.critical.any(other => other.release > now) and rules.fits_in_wait(job, queue, now))
   }
 
-  // There's a pause only if the lookahead holds the candidate, or there's no candidate.
-  claim if result is :pause(pause) {
-    rules.is_lookahead_pause(pause, queue, now) or rules.is_cut_off_pause(pause, queue, now)
-  }
-
-  claim if result is :pause(pause) { rules.ends_in_time(pause, queue, now) } by {
-    if result is :pause(pause) { rules.pause_ends_in_time(pause, queue, now) }
-  }
+  // This holds for the time that was asked for, even if the pause began earlier.
+  claim if result is :pause(pause) { rules.ends_in_time(pause, queue, now) }
 
   claim if result is :sleep(until) { until > now and rules.is_next_release(until, @order) }
 
@@ -219,12 +235,26 @@ pub inline fn Scheduler.decide(edit self, now: Time) -> Decision {
 
   @paused = none
   decision = @decide_afresh(now)
-  if decision is :pause(pause) { @paused = Paused { start: now, pause } }
+  if decision is :pause(pause) {
+    proof rules.pause_ends_in_time(pause, queue, now)
+    @paused = Paused { start: now, pause }
+  }
+
   decision
 }
 
 inline fn Scheduler.decide_afresh(edit self, now: Time) -> Decision {
   spec queue = (old self).queue()
+
+  proved require @running is none, @paused is none
+  claim match result {
+    :run(job) => rules.may_start(job, queue, now) and @has_started(job, old self)
+    :pause(pause) => identical(self, old self)
+      and (rules.is_lookahead_pause(pause, queue, now) or rules.is_cut_off_pause(pause, queue, now))
+    :sleep(until) =>
+      identical(self, old self) and until > now and rules.is_next_release(until, @order)
+    :busy(_) => false
+  }
 
   // Every job ahead of the first ready one is upcoming and more urgent. Of those passed so far,
   // `next` is the one that is released first, and `second_release` is the first of the others'.
@@ -307,6 +337,7 @@ inline fn Scheduler.start_or_hold(
   spec queue = (old self).queue()
   spec candidate = (old @order)[at]
 
+  proved require @paused is none
   proved require at < @order.size, rules.is_candidate(@order[at], @queue(), now)
   proved require lookahead.now == now, lookahead.names_tightest_in(@order)
   proved require lookahead.jobs == rules.lookahead_for(@order[at], @queue(), now)
@@ -317,26 +348,24 @@ inline fn Scheduler.start_or_hold(
       rules.first_release(@queue().critical)
     }
 
-  claim @periods == old @periods and @marks == old @marks
   claim match result {
-    :run(job) => job == candidate
-      and @running == job
-      and rules.is_safe_start(lookahead.jobs, job, now)
-      and rules.moves_on(old @order, @order, job, @periods[job.task])
-    :pause(pause) => identical(self, old self) and rules.is_lookahead_pause(pause, queue, now)
+    :run(job) =>
+      job == candidate and rules.is_allowed(job, queue, now) and @has_started(job, old self)
+    :pause(pause) => identical(self, old self)
+      and rules.holds_candidate(pause, queue, now)
+      and rules.is_next_release(
+        pause.until,
+        if rules.has_ready(queue.critical, now) {
+          lookahead.jobs
+        } else {
+          queue.critical + lookahead.jobs
+        },
+      )
     else => false
   }
 
   held = @order[at]
-  prove every start: Int {
-    rules.is_safe_start(lookahead.jobs, held, start)
-      == (lookahead.jobs.is_empty() or start + held.cost <= lookahead.needed_by)
-  } by {
-    if lookahead.jobs.size > 0 {
-      rules.soonest_need_is_exact(lookahead.jobs, now, held, start)
-    }
-  }
-
+  proof rules.safe_starts_are(lookahead.jobs, now, held)
   latest_safe_start = lookahead.needed_by - held.cost
   if now <= latest_safe_start { return :run(@start(at)) }
   proof rules.tightest_is_harmed(lookahead.jobs, now, @order[lookahead.tightest], now + held.cost)
@@ -347,20 +376,52 @@ inline fn Scheduler.start_or_hold(
 // While a critical job is held, an ordinary one may start if it's over by the first release of any
 // upcoming critical job. Only the most urgent such job is tried.
 fn Scheduler.fill_or_pause(edit self, pause: Pause, now: Time) -> Decision {
+  spec queue = (old self).queue()
+
+  proved require @paused is none, rules.has_ready(@queue().critical, now)
+  proved require rules.holds_candidate(pause, @queue(), now)
+  proved require rules.is_next_release(pause.until, rules.lookahead_for(pause.held, @queue(), now))
+  claim match result {
+    :run(job) => rules.may_start(job, queue, now) and @has_started(job, old self)
+    :pause(cut) => identical(self, old self) and rules.is_lookahead_pause(cut, queue, now)
+    else => false
+  }
+
   // This only saves time.
   if @critical_count == @order.size { return :pause(pause) }
 
   var ends_by = Int.max_value()
-  for job in @order[..@critical_count] {
+  for at, job in @order[..@critical_count] {
+    invariant ends_by == rules.first_release(rules.upcoming(@order[..at], now))
+
     if job.release > now { ends_by = min(ends_by, job.release) }
+  }
+
+  prove every job: Job {
+    rules.fits_in_wait(job, queue, now) == (job.release <= now and now + job.cost <= ends_by)
   }
 
   var ordinary = Lookahead(now), has_tried = false
   for at in @critical_count..@order.size {
+    invariant ordinary.now == now
+    invariant ordinary.jobs == rules.upcoming(@order[@critical_count..at], now)
+    invariant if has_tried {
+      any k in @critical_count..at {
+        rules.is_filler(@order[k], queue, now) and not rules.is_allowed(@order[k], queue, now)
+      }
+    } else {
+      every k in @critical_count..at { not rules.fits_in_wait(@order[k], queue, now) }
+    }
+
     job = @order[at]
     if job.release > now {
       ordinary.add(job, at)
     } else if not has_tried and now + job.cost <= ends_by {
+      proof rules.passed_are_more_urgent(queue.ordinary, at - @critical_count, now)
+      prove queue.ordinary[..at - @critical_count] == @order[@critical_count..at]
+      prove rules.is_filler(job, queue, now)
+      prove ordinary.jobs == rules.lookahead_for(job, queue, now)
+      proof rules.safe_starts_are(ordinary.jobs, now, job)
       if now + job.cost <= ordinary.needed_by { return :run(@start(at)) }
       has_tried = true
     }
@@ -371,16 +432,17 @@ fn Scheduler.fill_or_pause(edit self, pause: Pause, now: Time) -> Decision {
 
 // Starts the most urgent job that is ready, whatever is about to be released.
 internal fn Scheduler.decide_always_busy(edit self, now: Time) -> Decision {
+  proved require @paused is none
   claim never panics
   claim terminates
 
   // It keeps the same rules as `decide`, so that only the pauses set the two apart.
   claim if old @running is some(job) { result == :busy(job) } else { result is not :busy(_) }
-  claim if result is :run(job) { @running == job } else { identical(self, old self) }
-  claim @periods == old @periods and @marks == old @marks
   claim if result is :run(job) {
     rules.is_most_urgent_ready(job, rules.contenders((old self).queue(), now), now)
-      and rules.moves_on(old @order, @order, job, @periods[job.task])
+      and @has_started(job, old self)
+  } else {
+    identical(self, old self)
   }
 
   // It's never idle while a job is ready.
@@ -405,7 +467,7 @@ pub fn Scheduler.finish(edit self) {
   require @running is not none
   claim never allocates
   claim @running is none and @order == old @order and @periods == old @periods
-  claim @critical_count == old @critical_count and @marks == old @marks
+  claim @critical_count == old @critical_count and @marks == old @marks and @paused is none
 
   @running = none
 }
@@ -428,6 +490,9 @@ pub fn Scheduler.restart(edit self, time: Time) {
 // Marks a job as running, and gives its place in the order to its task's next job. Without
 // `inline`, a decision among a few tasks takes about 5% longer.
 inline fn Scheduler.start(edit self, at: Size) -> Job {
+  proved require @paused is none, at < @order.size, @order[at].release <= max_ticks
+  claim result == (old @order)[at] and @has_started(result, old self)
+
   job = @order[at]
   period = @periods[job.task]
   next = Job { ..job, release: job.release + period, deadline: job.deadline + period }

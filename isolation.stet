@@ -1,9 +1,10 @@
 // The proof that ordinary tasks can't make a critical job late. None of this is compiled.
 //
-// It sets a run of all the tasks beside a run of the critical ones alone. They have the same
-// critical events in the same order. An ordinary job may put off the next of those, but only until
-// its cut-off, and the runs are then back in step by the following critical release.
-import ./idle { Job, Task }
+// It sets a run of all the tasks beside a run of the critical ones alone. They start the same
+// critical jobs in the same order. An ordinary job may put off the next of those, but only until
+// its cut-off, and the runs are then back in step by the following critical release. A pause in the
+// run alone may be several pauses and fillers in the other, but the last of those ends with it.
+import ./idle { Job, Pause, Task }
 import ./rules { Queue }
 import ./run_rules {
   end_of, is_on_time, is_queue_after, is_timeline, is_whole_run, jobs_started, start_of,
@@ -84,8 +85,7 @@ proof fn queues_are_twins(
 ) {
   require is_valid(split), have_same_starts(lone, events, split.places)
   require is_queue_after(lone_queue, split.alone, lone), is_queue_after(queue, split.tasks, events)
-  claim lone_queue.ordinary.is_empty()
-  claim are_twins(lone_queue.critical, queue.critical, split.places)
+  claim are_alike(lone_queue, queue, split.places)
 
   prove every one in lone_queue.critical {
     any job in queue.critical { is_twin(one, job, split.places) }
@@ -140,26 +140,23 @@ spec fn end_of_one(event: Event) -> Int {
   }
 }
 
-// Asked at the same time, with a critical job ready, both schedulers do the same thing.
-proof fn decide_alike(lone: Event, event: Event, lone_queue: Queue, queue: Queue, places: [Int]) {
-  require are_twins(lone_queue.critical, queue.critical, places)
-  require is_strictly_in_order(lone_queue.critical), is_strictly_in_order(queue.critical)
-  require start_of(lone) == start_of(event), rules.has_ready(queue.critical, start_of(event))
-  require run_rules.is_decided_by(lone, :lookahead, lone_queue)
-  require run_rules.is_decided_by(event, :lookahead, queue)
-  claim is_twin(subject_of(lone), subject_of(event), places)
-  claim (lone is :ran(_, _)) == (event is :ran(_, _)) and end_of_one(lone) == end_of_one(event)
+// The lookahead treats a critical job as it does its twin.
+proof fn allowed_alike(
+  one: Job,
+  job: Job,
+  lone_queue: Queue,
+  queue: Queue,
+  places: [Int],
+  now: Int,
+) {
+  require are_twins(lone_queue.critical, queue.critical, places), is_twin(one, job, places)
+  require lone_queue.critical.has(one), queue.critical.has(job)
 
-  now = start_of(event)
-  one = subject_of(lone)
-  job = subject_of(event)
-  prove rules.has_ready(lone_queue.critical, now)
-  prove rules.is_most_urgent_ready(one, lone_queue.critical, now)
-  prove rules.is_most_urgent_ready(job, queue.critical, now)
-  prove is_twin(one, job, places)
+  spec lone_ahead = rules.lookahead_for(one, lone_queue, now)
+  spec ahead = rules.lookahead_for(job, queue, now)
+  claim are_twins(lone_ahead, ahead, places)
+  claim rules.is_allowed(one, lone_queue, now) == rules.is_allowed(job, queue, now)
 
-  lone_ahead = rules.lookahead_for(one, lone_queue, now)
-  ahead = rules.lookahead_for(job, queue, now)
   lookaheads_are_twins(lone_queue.critical, queue.critical, places, now, job.deadline)
   prove are_twins(lone_ahead, ahead, places)
   prove every k in 0..ahead.size {
@@ -168,8 +165,84 @@ proof fn decide_alike(lone: Event, event: Event, lone_queue: Queue, queue: Queue
   } by {
     twins_finish_together(lone_ahead[..k + 1], ahead[..k + 1], places, now + job.cost)
   }
+}
 
-  prove rules.is_safe_start(lone_ahead, one, now) == rules.is_safe_start(ahead, job, now)
+// Both queues have the same critical jobs, and the first has no others.
+spec fn are_alike(lone_queue: Queue, queue: Queue, places: [Int]) -> Bool {
+  lone_queue.ordinary.is_empty()
+    and are_twins(lone_queue.critical, queue.critical, places)
+    and is_strictly_in_order(lone_queue.critical)
+    and is_strictly_in_order(queue.critical)
+}
+
+// Asked at the same time, the other scheduler starts the job that the one alone does.
+proof fn start_alike(one: Job, event: Event, lone_queue: Queue, queue: Queue, places: [Int]) {
+  require are_alike(lone_queue, queue, places), rules.may_start(one, lone_queue, start_of(event))
+  require run_rules.is_decided_by(event, :lookahead, queue)
+  claim event is :ran(_, job) and is_twin(one, job, places)
+
+  now = start_of(event)
+  prove rules.is_most_urgent_ready(one, lone_queue.critical, now)
+  prove rules.has_ready(queue.critical, now)
+  prove every job in queue.critical {
+    if rules.is_most_urgent_ready(job, queue.critical, now) {
+      is_twin(one, job, places) and rules.is_allowed(job, queue, now)
+    }
+  } by {
+    prove is_twin(one, job, places)
+    allowed_alike(one, job, lone_queue, queue, places, now)
+  }
+}
+
+// With no ordinary job, a pause's reason lasts until its end.
+proof fn stays_held(pause: Pause, queue: Queue, start: Int, now: Int) {
+  require queue.ordinary.is_empty(), rules.is_right_pause(pause, queue, start)
+  require start <= now < pause.until
+  claim rules.is_most_urgent_ready(pause.held, queue.critical, now)
+  claim not rules.is_allowed(pause.held, queue, now)
+  claim rules.is_next_release(pause.until, rules.lookahead_for(pause.held, queue, now))
+
+  prove rules.is_lookahead_pause(pause, queue, start)
+  prove rules.is_most_urgent_ready(pause.held, queue.critical, start)
+  prove every job in queue.critical {
+    if job.release > start and job.deadline < pause.held.deadline { job.release > now }
+  }
+
+  prove rules.lookahead_for(pause.held, queue, now) == rules.lookahead_for(pause.held, queue, start)
+}
+
+// During a pause of the scheduler alone, the other starts no critical job, and is free by its end.
+proof fn wait_alike(one: Event, event: Event, lone_queue: Queue, queue: Queue, places: [Int]) {
+  require are_alike(lone_queue, queue, places)
+  require one is :paused(_, _), start_of(one) <= start_of(event) < end_of_one(one)
+  require run_rules.is_decided_by(one, :lookahead, lone_queue)
+  require run_rules.is_decided_by(event, :lookahead, queue)
+  claim if event is :ran(_, job) { queue.ordinary.has(job) }
+  claim start_of(event) < end_of_one(event) <= end_of_one(one)
+
+  :paused(start, pause) = one else return
+  now = start_of(event)
+  stays_held(pause, lone_queue, start, now)
+  prove rules.has_ready(queue.critical, now)
+  prove any job in queue.critical { job.release == pause.until }
+  prove every job in queue.critical {
+    if rules.is_most_urgent_ready(job, queue.critical, now) {
+      not rules.is_allowed(job, queue, now)
+        and rules.is_next_release(pause.until, rules.lookahead_for(job, queue, now))
+    }
+  } by {
+    prove is_twin(pause.held, job, places)
+    allowed_alike(pause.held, job, lone_queue, queue, places, now)
+  }
+
+  match event {
+    :ran(_, job) => prove rules.is_filler(job, queue, now)
+    :paused(_, other) => {
+      prove rules.is_most_urgent_ready(other.held, queue.critical, now)
+      prove rules.is_next_release(pause.until, rules.lookahead_for(other.held, queue, now))
+      prove other.until <= pause.until
+    }
+  }
 }
 
 // A critical job that would be over before any other is released starts at once.
@@ -181,6 +254,8 @@ proof fn starts_at_once(event: Event, queue: Queue, job: Job) {
   }
 
   claim event is :ran(_, ran) and ran == job
+
+  prove rules.is_allowed(job, queue, start_of(event))
 }
 
 // After the events of the run alone, this is when a critical task's next job is released.
@@ -231,6 +306,15 @@ spec fn are_in_step(split: Split, lone: [Event], events: [Event]) -> Bool {
         and is_spare_until(end_of(events), split.alone, lone)))
 }
 
+// Or else the run alone has just paused, and the other is part of the way through that wait.
+spec fn keeps_up(split: Split, lone: [Event], events: [Event]) -> Bool {
+  are_in_step(split, lone, events)
+    or (have_same_starts(lone, events, split.places)
+      and have_same_results(lone, events, split.places)
+      and lone.last() is some(:paused(start, pause))
+      and start <= end_of(events) < pause.until)
+}
+
 spec fn have_same_results(lone: [Event], events: [Event], places: [Int]) -> Bool {
   every i in 0..places.size {
     every deadline: Int {
@@ -247,31 +331,52 @@ spec fn follows(event: Event, earlier: [Event], tasks: [Task], queue: Queue) -> 
     and run_rules.is_decided_by(event, :lookahead, queue)
 }
 
-spec fn is_critical(event: Event, tasks: [Task]) -> Bool {
-  tasks.get(subject_of(event).task)?.critical else false
+// In the run alone, every event is for a critical job that is ready.
+proof fn lone_has_ready(one: Event, lone_queue: Queue) {
+  require lone_queue.ordinary.is_empty(), run_rules.is_decided_by(one, :lookahead, lone_queue)
+  claim rules.has_ready(lone_queue.critical, start_of(one))
 }
 
-proof fn critical_if_ready(event: Event, earlier: [Event], tasks: [Task], queue: Queue) {
-  require follows(event, earlier, tasks, queue)
-  claim is_critical(event, tasks) == rules.has_ready(queue.critical, start_of(event))
-  claim rules.contenders(queue, start_of(event)).has(subject_of(event))
-  claim subject_of(event).release <= start_of(event)
-}
-
-// An ordinary event is over by the cut-off, and the run alone is idle meanwhile.
+// With no critical job ready, an event is over by the cut-off, and the run alone is idle meanwhile.
 proof fn ordinary_step(split: Split, lone: [Event], events: [Event], event: Event, queue: Queue) {
   require is_valid(split), are_in_step(split, lone, events)
-  require follows(event, events, split.tasks, queue), not is_critical(event, split.tasks)
+  require follows(event, events, split.tasks, queue)
+  require not rules.has_ready(queue.critical, start_of(event))
   claim are_in_step(split, lone, events + [event])
 
-  critical_if_ready(event, events, split.tasks, queue)
+  prove queue.ordinary.has(subject_of(event))
   prove rules.is_by_cut_off(end_of_one(event), queue)
+
   cut_offs_agree(split, lone, events, queue, end_of(events))
   cut_offs_agree(split, lone, events, queue, end_of_one(event))
 }
 
-// The next critical events of both runs are for the same job. They start together, unless an
-// ordinary job has made this one wait.
+// An event that begins during a pause of the run alone.
+proof fn waiting_step(
+  split: Split,
+  lone: [Event],
+  events: [Event],
+  one: Event,
+  event: Event,
+  lone_queue: Queue,
+  queue: Queue,
+) {
+  require is_valid(split), have_same_starts(lone + [one], events, split.places)
+  require have_same_results(lone + [one], events, split.places)
+  require follows(one, lone, split.alone, lone_queue), follows(event, events, split.tasks, queue)
+  require one is :paused(start, pause)
+    and start <= start_of(event)
+    and (start == start_of(event) or start <= end_of(events) < pause.until)
+  claim keeps_up(split, lone + [one], events + [event])
+
+  queues_are_twins(split, lone, events, lone_queue, queue)
+  lone_has_ready(one, lone_queue)
+  prove rules.has_ready(queue.critical, start_of(one))
+  wait_alike(one, event, lone_queue, queue, split.places)
+}
+
+// With a critical job ready, both runs' next events start together, unless an ordinary job has made
+// that one wait.
 proof fn critical_step(
   split: Split,
   lone: [Event],
@@ -283,30 +388,31 @@ proof fn critical_step(
 ) {
   require is_valid(split), are_in_step(split, lone, events)
   require follows(one, lone, split.alone, lone_queue)
-  require follows(event, events, split.tasks, queue), is_critical(event, split.tasks)
-  claim are_in_step(split, lone + [one], events + [event])
+  require follows(event, events, split.tasks, queue),
+    rules.has_ready(queue.critical, start_of(event))
+  claim keeps_up(split, lone + [one], events + [event])
 
   queues_are_twins(split, lone, events, lone_queue, queue)
-  critical_if_ready(one, lone, split.alone, lone_queue)
-  critical_if_ready(event, events, split.tasks, queue)
+  lone_has_ready(one, lone_queue)
   cut_offs_agree(split, lone, events, queue, end_of(lone))
   cut_offs_agree(split, lone, events, queue, end_of(events))
-  if start_of(one) == start_of(event) {
-    decide_alike(one, event, lone_queue, queue, split.places)
-  } else {
+  if start_of(one) != start_of(event) {
     // The runs can only be out of step this way round.
     prove start_of(one) < start_of(event) and rules.is_by_cut_off(start_of(event), queue)
     catch_up(one, event, lone_queue, queue, split.places)
     add_twins(split, lone, events, one, event)
     clear_after(split, lone, events, one, event, queue)
+  } else if one is :ran(_, job) {
+    start_alike(job, event, lone_queue, queue, split.places)
+    add_twins(split, lone, events, one, event)
+  } else {
+    waiting_step(split, lone, events, one, event, lone_queue, queue)
   }
 }
 
 // A job that was kept waiting starts by its cut-off. It's the only one that is ready in either run.
 proof fn catch_up(lone: Event, event: Event, lone_queue: Queue, queue: Queue, places: [Int]) {
-  require are_twins(lone_queue.critical, queue.critical, places)
-  require is_strictly_in_order(lone_queue.critical), is_strictly_in_order(queue.critical)
-  require rules.has_ready(queue.critical, start_of(lone))
+  require are_alike(lone_queue, queue, places), rules.has_ready(queue.critical, start_of(lone))
   require start_of(lone) < start_of(event), rules.is_by_cut_off(start_of(event), queue)
   require run_rules.is_decided_by(lone, :lookahead, lone_queue)
   require run_rules.is_decided_by(event, :lookahead, queue)
@@ -363,7 +469,7 @@ proof fn follows_at(events: [Event], tasks: [Task], end: Int, at: Int) {
   if at < events.size - 1 { follows_at(events[..events.size - 1], tasks, end, at) }
 }
 
-// The run alone can't be over while the other still has a critical event before the end.
+// The run alone can't be over while the other still has a critical job ready before the end.
 proof fn lone_run_goes_on(
   split: Split,
   lone: [Event],
@@ -373,10 +479,10 @@ proof fn lone_run_goes_on(
   end: Int,
 ) {
   require is_valid(split), are_in_step(split, lone, events), start_of(event) < end
-  require follows(event, events, split.tasks, queue), is_critical(event, split.tasks)
+  require follows(event, events, split.tasks, queue),
+    rules.has_ready(queue.critical, start_of(event))
   claim not is_whole_run(lone, split.alone, :lookahead, end)
 
-  critical_if_ready(event, events, split.tasks, queue)
   prove every lone_queue: Queue {
     if is_queue_after(lone_queue, split.alone, lone) {
       not run_rules.hides_no_pause(lone_queue, lone, end)
@@ -386,50 +492,77 @@ proof fn lone_run_goes_on(
   }
 }
 
-spec fn critical_events(events: [Event], tasks: [Task]) -> Int {
-  events.count(event => is_critical(event, tasks))
+// After the whole run's next event, the run alone has had either no more events or one.
+proof fn next_step(
+  split: Split,
+  lone: [Event],
+  done: Int,
+  events: [Event],
+  event: Event,
+  queue: Queue,
+  end: Int,
+) {
+  require is_valid(split), is_whole_run(lone, split.alone, :lookahead, end)
+  require 0 <= done <= lone.size, keeps_up(split, lone[..done], events)
+  require follows(event, events, split.tasks, queue), start_of(event) < end
+  claim keeps_up(split, lone[..done], events + [event])
+    or (done < lone.size and keeps_up(split, lone[..done + 1], events + [event]))
+
+  if not are_in_step(split, lone[..done], events) {
+    follows_at(lone, split.alone, end, done - 1)
+    prove lone[..done - 1] + [lone[done - 1]] == lone[..done]
+    prove every lone_queue: Queue {
+      if follows(lone[done - 1], lone[..done - 1], split.alone, lone_queue) {
+        keeps_up(split, lone[..done], events + [event])
+      }
+    } by {
+      waiting_step(split, lone[..done - 1], events, lone[done - 1], event, lone_queue, queue)
+    }
+  } else if rules.has_ready(queue.critical, start_of(event)) {
+    lone_run_goes_on(split, lone[..done], events, event, queue, end)
+    follows_at(lone, split.alone, end, done)
+    prove lone[..done] + [lone[done]] == lone[..done + 1]
+    prove every lone_queue: Queue {
+      if follows(lone[done], lone[..done], split.alone, lone_queue) {
+        keeps_up(split, lone[..done + 1], events + [event])
+      }
+    } by {
+      critical_step(split, lone[..done], events, lone[done], event, lone_queue, queue)
+    }
+  } else {
+    ordinary_step(split, lone[..done], events, event, queue)
+  }
 }
 
-// The induction: each critical event of the whole run is matched by one event of the run alone.
-proof fn stay_in_step(split: Split, lone: [Event], events: [Event], end: Int) {
+// How many events of the run alone these events have kept up with.
+spec fn matched(split: Split, lone: [Event], events: [Event]) -> Int {
+  claim 0 <= result <= lone.size
+
+  if events.is_empty() { return 0 }
+  done = matched(split, lone, events[..events.size - 1])
+  if done == lone.size or keeps_up(split, lone[..done], events) { done } else { done + 1 }
+}
+
+// The induction.
+proof fn always_keeps_up(split: Split, lone: [Event], events: [Event], end: Int) {
   require is_valid(split), is_whole_run(lone, split.alone, :lookahead, end)
   require is_timeline(events, split.tasks, :lookahead, end)
   decreases events.size
-
-  spec count = critical_events(events, split.tasks)
-  claim count <= lone.size and are_in_step(split, lone[..count], events)
+  claim keeps_up(split, lone[..matched(split, lone, events)], events)
 
   event = events.last() else return
   earlier = events[..events.size - 1]
-  done = critical_events(earlier, split.tasks)
-  stay_in_step(split, lone, earlier, end)
+  done = matched(split, lone, earlier)
+  always_keeps_up(split, lone, earlier, end)
   follows_at(events, split.tasks, end, earlier.size)
-  if not is_critical(event, split.tasks) {
-    prove every queue: Queue {
-      if follows(event, earlier, split.tasks, queue) { are_in_step(split, lone[..done], events) }
-    } by {
-      ordinary_step(split, lone[..done], earlier, event, queue)
-    }
-
-    return
-  }
-
+  prove earlier + [event] == events
   prove every queue: Queue {
-    if follows(event, earlier, split.tasks, queue) { done < lone.size }
-  } by {
-    lone_run_goes_on(split, lone[..done], earlier, event, queue, end)
-  }
-
-  follows_at(lone, split.alone, end, done)
-  prove every queue: Queue {
-    every lone_queue: Queue {
-      if follows(event, earlier, split.tasks, queue)
-          and follows(lone[done], lone[..done], split.alone, lone_queue) {
-        are_in_step(split, lone[..done + 1], events)
-      }
+    if follows(event, earlier, split.tasks, queue) {
+      keeps_up(split, lone[..done], events)
+        or (done < lone.size and keeps_up(split, lone[..done + 1], events))
     }
   } by {
-    critical_step(split, lone[..done], earlier, lone[done], event, lone_queue, queue)
+    next_step(split, lone, done, earlier, event, queue, end)
   }
 }
 
@@ -444,13 +577,13 @@ proof fn none_left_is_due(
   queue: Queue,
   end: Int,
 ) {
-  require is_valid(split), are_in_step(split, lone, events), start_of(one) < end
+  require is_valid(split), keeps_up(split, lone, events), start_of(one) < end
   require follows(one, lone, split.alone, lone_queue)
   require is_queue_after(queue, split.tasks, events), run_rules.hides_no_pause(queue, events, end)
   claim are_due_after(end, split.alone, lone)
 
   queues_are_twins(split, lone, events, lone_queue, queue)
-  critical_if_ready(one, lone, split.alone, lone_queue)
+  lone_has_ready(one, lone_queue)
 }
 
 spec fn are_due_after(end: Int, alone: [Task], lone: [Event]) -> Bool {
@@ -480,8 +613,8 @@ pub proof fn same_jobs_are_on_time(
   require is_whole_run(events, split.tasks, :lookahead, end)
   claim is_on_time(lone, index, deadline) == is_on_time(events, split.places[index], deadline)
 
-  stay_in_step(split, lone, events, end)
-  done = critical_events(events, split.tasks)
+  always_keeps_up(split, lone, events, end)
+  done = matched(split, lone, events)
   if done < lone.size {
     follows_at(lone, split.alone, end, done)
     prove every queue: Queue {

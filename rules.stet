@@ -40,7 +40,7 @@ pub spec fn has_ready(jobs: [Job], now: Int) -> Bool { jobs.any(job => job.relea
 
 pub spec fn upcoming(jobs: [Job], now: Int) -> [Job] { jobs.filter(job => job.release > now) }
 
-// While a critical job is ready, the critical tasks are treated as if they were alone.
+// While a critical job is ready, the candidate is chosen as if the critical tasks were alone.
 pub spec fn contenders(queue: Queue, now: Int) -> [Job] {
   if has_ready(queue.critical, now) { queue.critical } else { queue.ordinary }
 }
@@ -82,7 +82,7 @@ pub spec fn fits(job: Job, queue: Queue, now: Int) -> Bool {
   job.release <= now and is_by_every_release(now + job.cost, queue.critical)
 }
 
-// The one job that may start now, if the lookahead allows it.
+// The job that starts now, if the lookahead allows it.
 pub spec fn is_candidate(job: Job, queue: Queue, now: Int) -> Bool {
   if has_ready(queue.critical, now) { return is_most_urgent_ready(job, queue.critical, now) }
   queue.ordinary.has(job) and fits(job, queue, now) and every other in queue.ordinary {
@@ -90,9 +90,39 @@ pub spec fn is_candidate(job: Job, queue: Queue, now: Int) -> Bool {
   }
 }
 
-// The upcoming jobs of the candidate's own kind that are more urgent than it.
-pub spec fn lookahead_for(candidate: Job, queue: Queue, now: Int) -> [Job] {
-  contenders(queue, now).filter(job => job.release > now and job.deadline < candidate.deadline)
+// The upcoming jobs of a ready one's own kind that are more urgent than it.
+pub spec fn lookahead_for(ready: Job, queue: Queue, now: Int) -> [Job] {
+  kind = if queue.critical.has(ready) { queue.critical } else { queue.ordinary }
+  kind.filter(job => job.release > now and job.deadline < ready.deadline)
+}
+
+pub spec fn is_allowed(job: Job, queue: Queue, now: Int) -> Bool {
+  is_safe_start(lookahead_for(job, queue, now), job, now)
+}
+
+pub spec fn is_critical_held(queue: Queue, now: Int) -> Bool {
+  any job in queue.critical {
+    is_most_urgent_ready(job, queue.critical, now) and not is_allowed(job, queue, now)
+  }
+}
+
+// This job is ready, and would be over by the release of every upcoming critical job.
+pub spec fn fits_in_wait(job: Job, queue: Queue, now: Int) -> Bool {
+  job.release <= now
+    and every other in queue.critical { other.release <= now or now + job.cost <= other.release }
+}
+
+// The one ordinary job that may start while a critical one is held, if its own lookahead allows it.
+pub spec fn is_filler(job: Job, queue: Queue, now: Int) -> Bool {
+  queue.ordinary.has(job) and fits_in_wait(job, queue, now) and every other in queue.ordinary {
+    if is_ahead_of(other, job) { not fits_in_wait(other, queue, now) }
+  }
+}
+
+pub spec fn may_start(job: Job, queue: Queue, now: Int) -> Bool {
+  is_allowed(job, queue, now)
+    and (is_candidate(job, queue, now)
+      or (is_critical_held(queue, now) and is_filler(job, queue, now)))
 }
 
 pub spec fn is_next_release(time: Int, jobs: [Job]) -> Bool {
@@ -171,17 +201,30 @@ pub spec fn is_shown_late(job: Job, lookahead: [Job], free_at: Int) -> Bool {
 
 // The lookahead holds the candidate. The latest safe start is exact, and the protected job is the
 // first that a later one would harm.
-pub spec fn is_lookahead_pause(pause: Pause, queue: Queue, now: Int) -> Bool {
+pub spec fn holds_candidate(pause: Pause, queue: Queue, now: Int) -> Bool {
   held = pause.held
   lookahead = lookahead_for(held, queue, now)
-  more_urgent = if has_ready(queue.critical, now) { lookahead } else { queue.critical + lookahead }
   is_candidate(held, queue, now)
     and not is_safe_start(lookahead, held, now)
     and is_shown_late(pause.protects, lookahead, now + held.cost)
     and is_first_harmed(pause.protects, lookahead, pause.latest_safe_start + 1 + held.cost)
-    and is_next_release(pause.until, more_urgent)
     and every start: Int {
       is_safe_start(lookahead, held, start) == (start <= pause.latest_safe_start)
+    }
+}
+
+// The pause ends when a more urgent job is released. If it holds a critical job, no ordinary one
+// can fill the wait, and it also ends when one of those is released.
+pub spec fn is_lookahead_pause(pause: Pause, queue: Queue, now: Int) -> Bool {
+  lookahead = lookahead_for(pause.held, queue, now)
+  holds_candidate(pause, queue, now)
+    and if has_ready(queue.critical, now) {
+      is_next_release(pause.until, lookahead + upcoming(queue.ordinary, now))
+        and every job in queue.ordinary {
+          if is_filler(job, queue, now) { not is_allowed(job, queue, now) }
+        }
+    } else {
+      is_next_release(pause.until, queue.critical + lookahead)
     }
 }
 
@@ -210,6 +253,11 @@ pub spec fn ends_in_time(pause: Pause, queue: Queue, now: Int) -> Bool {
     and every job in jobs {
       if job.release > now and is_more_urgent(job, pause.held, queue) { pause.until <= job.release }
     }
+}
+
+pub spec fn is_right_pause(pause: Pause, queue: Queue, start: Int) -> Bool {
+  ends_in_time(pause, queue, start)
+    and (is_lookahead_pause(pause, queue, start) or is_cut_off_pause(pause, queue, start))
 }
 
 // `other` is more urgent, has to wait for `job`, and is then late even if it goes next. This
@@ -309,13 +357,23 @@ pub spec fn tightest(jobs: [Job], now: Int) -> Job? {
   if needed_by(jobs, now) < soonest_need(earlier, now) { last } else { tightest(earlier, now) }
 }
 
-pub proof fn soonest_need_is_exact(jobs: [Job], now: Int, job: Job, start: Int) {
+proof fn soonest_need_is_exact(jobs: [Job], now: Int, job: Job, start: Int) {
   require jobs.size > 0, every other in jobs { now < other.release }
   claim is_safe_start(jobs, job, start) == (start + job.cost <= soonest_need(jobs, now))
 
   needed_by_is_exact(jobs, now, start + job.cost)
   earlier = jobs[..jobs.size - 1]
   if jobs.size > 1 { soonest_need_is_exact(earlier, now, job, start) }
+}
+
+pub proof fn safe_starts_are(jobs: [Job], now: Int, job: Job) {
+  require every other in jobs { now < other.release }
+  claim every start: Int {
+    is_safe_start(jobs, job, start)
+      == (jobs.is_empty() or start + job.cost <= soonest_need(jobs, now))
+  } by {
+    if jobs.size > 0 { soonest_need_is_exact(jobs, now, job, start) }
+  }
 }
 
 // Returns the position of the tightest job.
@@ -384,8 +442,7 @@ pub spec fn has_no_job_twice(queue: Queue) -> Bool {
 }
 
 pub proof fn shuts_out_none(job: Job, queue: Queue, now: Int) {
-  require has_no_job_twice(queue), is_candidate(job, queue, now)
-  require is_safe_start(lookahead_for(job, queue, now), job, now)
+  require has_no_job_twice(queue), may_start(job, queue, now)
   claim every other in queue.critical + queue.ordinary {
     if other.release > now { not shuts_out(job, now, other, queue) }
   }

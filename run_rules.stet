@@ -49,22 +49,15 @@ pub spec fn hides_no_pause(queue: Queue, events: [Event], time: Int) -> Bool {
 
 pub spec fn is_right_start(job: Job, policy: Policy, queue: Queue, start: Int) -> Bool {
   match policy {
-    :lookahead => rules.is_candidate(job, queue, start)
-      and rules.is_safe_start(rules.lookahead_for(job, queue, start), job, start)
+    :lookahead => rules.may_start(job, queue, start)
     :always_busy => rules.is_most_urgent_ready(job, rules.contenders(queue, start), start)
   }
-}
-
-pub spec fn is_right_pause(pause: Pause, queue: Queue, start: Int) -> Bool {
-  rules.ends_in_time(pause, queue, start)
-    and (rules.is_lookahead_pause(pause, queue, start)
-      or rules.is_cut_off_pause(pause, queue, start))
 }
 
 pub spec fn is_decided_by(event: Event, policy: Policy, queue: Queue) -> Bool {
   match event {
     :ran(start, job) => is_right_start(job, policy, queue, start)
-    :paused(start, pause) => policy == :lookahead and is_right_pause(pause, queue, start)
+    :paused(start, pause) => policy == :lookahead and rules.is_right_pause(pause, queue, start)
   }
 }
 
@@ -194,6 +187,21 @@ pub spec fn is_on_time(events: [Event], task: Int, deadline: Int) -> Bool {
 }
 
 // The rest is only for the proof.
+
+pub proof fn next_jobs_move_on(
+  before: [Job],
+  after: [Job],
+  tasks: [Task],
+  events: [Event],
+  event: Event,
+) {
+  require every job in before { is_next_job(job, tasks, events) }
+  require event is :ran(_, started)
+    and before.has(started)
+    and tasks.get(started.task) is some(task)
+    and rules.moves_on(before, after, started, task.period)
+  claim every job in after { is_next_job(job, tasks, events + [event]) }
+}
 
 // A task's jobs start in turn, so the first `due` that start are the ones that are judged.
 pub proof fn started_are_judged(

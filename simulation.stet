@@ -116,6 +116,8 @@ type Simulation {
   claim run_rules.is_timeline(@events, @tasks, @policy, @end)
   claim @now >= run_rules.end_of(@events)
   claim run_rules.hides_no_pause(@scheduler.queue(), @events, @now)
+  // Each pause is waited out.
+  claim if @scheduler.paused is some(kept) { @policy == :lookahead and kept.pause.until <= @now }
   // The counts agree with the events.
   claim @pauses == run_rules.pauses_in(@events)
   claim @paused_ticks == run_rules.ticks_paused(@events, @end)
@@ -145,6 +147,7 @@ inline fn Simulation.next(edit self) -> Event? {
     decreases @ticks_left()
 
     start: Time = @now
+    spec before = @scheduler.order
     decision = match @policy {
       :lookahead => @scheduler.decide(start)
       :always_busy => @scheduler.decide_always_busy(start)
@@ -152,6 +155,13 @@ inline fn Simulation.next(edit self) -> Event? {
 
     match decision {
       :run(job) => {
+        proof run_rules.next_jobs_move_on(
+          before,
+          @scheduler.order,
+          @tasks,
+          @events,
+          :ran(start, job),
+        )
         @now += job.cost
         @scheduler.finish()
         if @now <= job.deadline <= @end { @on_time[job.task] += 1 }
