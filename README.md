@@ -172,7 +172,8 @@ goes back. They speak only of each task's *next job*, the first that hasn't star
   `restart` changes the scheduler.
 - Every pause names an upcoming job that is more urgent than the held one, and ends by its release.
   Had the held job started, it would have been running at some more urgent job's release.
-- Asking again for a time within a pause gives that same pause, and changes nothing.
+- Asking again for any time within a pause or a sleep, however often, gives that same answer, and
+  changes nothing. That claim is in proved.stet.
 - A job starts only if that's *safe* for each job in its lookahead. That means that the lookahead
   still shows that job on time, or else that neither it nor any job ahead of it has to wait.
 - A job never keeps a more urgent upcoming one, of either kind, waiting until it's too late for that

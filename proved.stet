@@ -52,6 +52,32 @@ spec fn last_restart(calls: [Call]) -> Int {
   if last is :restart(time) { time } else { last_restart(calls[..calls.size - 1]) }
 }
 
+// However often a controller asks again during a pause or a sleep, it gets the same answer, and
+// leaves the scheduler as it would have by waiting. `times` are those that it asks again for.
+pub fn asking_early_changes_nothing(
+  edit scheduler: Scheduler,
+  start: Time,
+  times: [Time],
+) -> ProofOnly<Bool> {
+  claim result
+
+  first = scheduler.decide(start)
+  until = match first {
+    :pause(pause) => pause.until
+    :sleep(time) => time
+    :run(_) | :busy(_) => return proof_only(true)
+  }
+
+  spec waiting = scheduler
+  for time in times {
+    invariant identical(scheduler, waiting)
+
+    if start <= time < until and scheduler.decide(time) != first { return proof_only(false) }
+  }
+
+  proof_only(identical(scheduler, waiting))
+}
+
 // A warning is never a false alarm, in any run that `compare` or `play` can make. This doesn't
 // depend on how the room is worked out.
 pub proof fn no_false_alarm(
