@@ -1,0 +1,37 @@
+#!/bin/sh
+# Releases programs that have added this package as README.md says. An importer's `must` lines prove
+# the package's claims again, in a way that the package's own proof doesn't try.
+package=$PWD
+work=$(mktemp -d) || exit 1
+trap 'rm -rf "$work"' EXIT
+status=0
+
+# Takes the program's name, and reads its main file from standard input.
+release() {
+  cat > "$work/$1.stet"
+  (
+    stet new "$work/$1" tool empty &&
+      cd "$work/$1" &&
+      stet add "$package" charger/idle &&
+      cp "$work/$1.stet" src/main.stet &&
+      stet release
+  ) > "$work/$1.log" 2>&1 && return
+
+  echo "$1 wasn't released:"
+  cat "$work/$1.log"
+  status=1
+}
+
+release controller <<'END'
+must not panic
+
+import charger/idle { Scheduler, Task }
+
+fn main() {
+  var scheduler = Scheduler([Task { name: "billing", period: 40, cost: 8 }])
+  if scheduler.decide(0) is :run(_) { scheduler.finish() }
+  scheduler.restart(100)
+}
+END
+
+exit $status
