@@ -34,4 +34,15 @@ fn main() {
 }
 END
 
+release reporter <<'END'
+must terminate
+
+import charger/idle { Task }
+import charger/idle/simulation
+
+fn main() {
+  Console.print(simulation.compare([Task { name: "billing", period: 40, cost: 8 }], 80).report())
+}
+END
+
 exit $status
