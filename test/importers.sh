@@ -45,4 +45,28 @@ fn main() {
 }
 END
 
+# This makes every public call, with tasks and times that the prover can't know.
+release everything <<'END'
+must not panic
+must terminate
+
+import charger/idle { Scheduler, Span, Task, Time, too_long }
+import charger/idle/simulation
+
+fn main() {
+  tasks = Env.args().filter_map(arg => {
+    cost = try Span.of(try arg.to_int())
+    Task { name: "task", period: 40, cost, critical: cost % 2 == 0 }
+  })
+
+  _ = too_long(tasks)
+  var scheduler = Scheduler(tasks)
+  for now in Env.args().filter_map(arg => Time.of(try arg.to_int())) {
+    if scheduler.decide(now) is :run(_) { scheduler.finish() } else { scheduler.restart(now) }
+    _ = simulation.play(tasks, :lookahead, now, _ => {})
+    Console.print(simulation.compare(tasks, now).report())
+  }
+}
+END
+
 exit $status
