@@ -5,7 +5,8 @@ a long job now would make a coming urgent one late. It's for a small controller 
 jobs with known costs on one stack.
 
 Add it to a Stet program with `stet add PATH_TO_THIS_FOLDER charger/idle`. The scope, `charger`, is
-yours to choose.
+yours to choose. Your program may say `must not panic` and `must terminate`, and its release then
+proves those lines from the package's claims.
 
 ## Simulate your tasks
 ```stet
@@ -248,6 +249,7 @@ and a run that is proved to end may still take very long.
 - That with one job for each task and no critical ones, no job is late after waiting for a less
   urgent one. That includes jobs that start and end between ticks, if their costs have the extra
   tick. With such jobs, the same critical ones are late as without the ordinary ones.
+- That a program which says `must not panic` and `must terminate` can make every call, and be released.
 - The demos.
 
 Decisions and runs are also compared with a plain scheduler's, on generated tasks of both kinds. For

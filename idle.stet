@@ -16,6 +16,10 @@ pub const max_ticks = 1 << 60
 // The clock's last reading, plus a period or an offset, plus a task's deadline.
 internal const last_deadline = 3 * max_ticks
 
+// This is later than any release or deadline. If a recursive spec function makes the call instead,
+// an importer's prover doesn't know that it returns, and its `must` lines can't use our claims.
+internal const no_limit = Int.max_value()
+
 // A reading of the clock, which starts at 0.
 pub type Time = Int where 0 <= it <= max_ticks
 
@@ -258,7 +262,7 @@ inline fn Scheduler.decide_afresh(edit self, now: Time) -> Decision {
 
   // Every job ahead of the first ready one is upcoming and more urgent. Of those passed so far,
   // `next` is the one that is released first, and `second_release` is the first of the others'.
-  var critical = Lookahead(now), next = 0, second_release = Int.max_value()
+  var critical = Lookahead(now), next = 0, second_release = no_limit
   for at in 0..@critical_count {
     invariant critical.now == now and critical.jobs == @order[..at]
     invariant critical.names_tightest_in(@order)
@@ -277,7 +281,7 @@ inline fn Scheduler.decide_afresh(edit self, now: Time) -> Decision {
     critical.add(job, at)
   }
 
-  cut_off = if @critical_count == 0 { Int.max_value() } else { @cut_off(next, second_release) }
+  cut_off = if @critical_count == 0 { no_limit } else { @cut_off(next, second_release) }
   prove not rules.has_ready(queue.critical, now)
   prove @critical_count == 0 or rules.is_next_critical(@order[next], queue)
   prove every time: Int { rules.is_by_cut_off(time, queue) == (time <= cut_off) }
@@ -332,7 +336,7 @@ inline fn Scheduler.start_or_hold(
   at: Size,
   lookahead: Lookahead,
   now: Time,
-  pause_ends_by: Int = Int.max_value(),
+  pause_ends_by: Int = no_limit,
 ) -> Decision {
   spec queue = (old self).queue()
   spec candidate = (old @order)[at]
@@ -343,7 +347,7 @@ inline fn Scheduler.start_or_hold(
   proved require lookahead.jobs == rules.lookahead_for(@order[at], @queue(), now)
   proved require pause_ends_by
     == if rules.has_ready(@queue().critical, now) {
-      Int.max_value()
+      no_limit
     } else {
       rules.first_release(@queue().critical)
     }
@@ -390,7 +394,7 @@ fn Scheduler.fill_or_pause(edit self, pause: Pause, now: Time) -> Decision {
   // This only saves time.
   if @critical_count == @order.size { return :pause(pause) }
 
-  var ends_by = Int.max_value()
+  var ends_by = no_limit
   for at, job in @order[..@critical_count] {
     invariant ends_by == rules.first_release(rules.upcoming(@order[..at], now))
 
@@ -450,7 +454,7 @@ internal fn Scheduler.decide_always_busy(edit self, now: Time) -> Decision {
   claim if result is :sleep(until) { until > now and rules.is_next_release(until, @order) }
 
   if @running is some(job) { return :busy(job) }
-  var next_release = Int.max_value()
+  var next_release = no_limit
   for at in 0..@order.size {
     invariant now < next_release == rules.first_release(@order[..at])
 

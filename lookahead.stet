@@ -1,6 +1,6 @@
 // Plays upcoming jobs out in order of urgency, each waiting for its release, to find the time by
 // which they need the processor. It keeps only running totals.
-import ./idle { Job, Time, last_deadline }
+import ./idle { Job, Time, last_deadline, no_limit }
 import ./rules
 
 const past_every_deadline = last_deadline + 1
@@ -10,9 +10,9 @@ internal type Lookahead {
   work: Int = 0,
   end: Int,
   // Their first release.
-  internal readonly next_release: Int = Int.max_value(),
+  internal readonly next_release: Int = no_limit,
   // The time by which they need the processor, and the position of the one that sets that time.
-  internal readonly needed_by: Int = Int.max_value(),
+  internal readonly needed_by: Int = no_limit,
   internal readonly tightest: Size = 0,
   // Only proofs have these, so they take no time or memory.
   internal readonly now: ProofOnly<Time>,

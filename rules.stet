@@ -1,6 +1,6 @@
 // The terms that the scheduler's claims are written in. None of this is compiled, and it calls none
 // of the code that it judges.
-import ./idle { Job, Pause, Span, Task, TooLong, max_ticks }
+import ./idle { Job, Pause, Span, Task, TooLong, max_ticks, no_limit }
 
 // Each task's first job that hasn't started, by kind and then by urgency, and each task's period.
 pub spec data Queue { critical: List<Job>, ordinary: List<Job>, periods: List<Span> }
@@ -316,7 +316,7 @@ pub spec fn first_release(jobs: [Job]) -> Int {
   claim every job in jobs { result <= job.release }
   claim jobs.is_empty() or any job in jobs { result == job.release }
 
-  last = jobs.last() else return Int.max_value()
+  last = jobs.last() else return no_limit
   min(first_release(jobs[..jobs.size - 1]), last.release)
 }
 
@@ -331,7 +331,7 @@ proof fn starting_later(jobs: [Job], now: Int, free_at: Int) {
 
 // The time by which these upcoming jobs need the processor, for the sake of the last of them.
 pub spec fn needed_by(jobs: [Job], now: Int) -> Int {
-  last = jobs.last() else return Int.max_value()
+  last = jobs.last() else return no_limit
   if finish_time(jobs, now) > last.deadline { return first_release(jobs) }
   last.deadline - total_cost(jobs)
 }
@@ -346,7 +346,7 @@ pub proof fn needed_by_is_exact(jobs: [Job], now: Int, free_at: Int) {
 
 // The soonest that any of these upcoming jobs needs the processor.
 pub spec fn soonest_need(jobs: [Job], now: Int) -> Int {
-  if jobs.is_empty() { return Int.max_value() }
+  if jobs.is_empty() { return no_limit }
   min(soonest_need(jobs[..jobs.size - 1], now), needed_by(jobs, now))
 }
 
@@ -430,11 +430,11 @@ pub proof fn passed_are_more_urgent(jobs: [Job], at: Int, now: Int) {
 // The job at `next` is the first of those that are released first, and `second` is the first
 // release of any other.
 pub spec fn are_first_two(jobs: [Job], next: Int, second: Int) -> Bool {
-  first = jobs.get(next) else return jobs.is_empty() and second == Int.max_value()
+  first = jobs.get(next) else return jobs.is_empty() and second == no_limit
   first.release <= second
     and (every k in 0..next { first.release < jobs[k].release })
     and (every k, job in jobs { k == next or second <= job.release })
-    and (second == Int.max_value() or any k, job in jobs { k != next and second == job.release })
+    and (second == no_limit or any k, job in jobs { k != next and second == job.release })
 }
 
 pub spec fn has_no_job_twice(queue: Queue) -> Bool {
@@ -449,7 +449,7 @@ pub proof fn shuts_out_none(job: Job, queue: Queue, now: Int) {
 }
 
 pub proof fn pause_ends_in_time(pause: Pause, queue: Queue, now: Int) {
-  require has_no_job_twice(queue), 0 <= now <= Int.max_value()
+  require has_no_job_twice(queue), 0 <= now <= no_limit
   require is_lookahead_pause(pause, queue, now) or is_cut_off_pause(pause, queue, now)
   claim ends_in_time(pause, queue, now)
 }
