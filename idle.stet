@@ -401,13 +401,13 @@ fn Scheduler.fill_or_pause(edit self, pause: Pause, now: Time) -> Decision {
     if job.release > now { ends_by = min(ends_by, job.release) }
   }
 
+  // This ties `ends_by` to the rule that the claims use.
   prove every job: Job {
     rules.fits_in_wait(job, queue, now) == (job.release <= now and now + job.cost <= ends_by)
   }
 
   var ordinary = Lookahead(now), has_tried = false
   for at in @critical_count..@order.size {
-    invariant ordinary.now == now
     invariant ordinary.jobs == rules.upcoming(@order[@critical_count..at], now)
     invariant if has_tried {
       any k in @critical_count..at {
@@ -422,7 +422,6 @@ fn Scheduler.fill_or_pause(edit self, pause: Pause, now: Time) -> Decision {
       ordinary.add(job, at)
     } else if not has_tried and now + job.cost <= ends_by {
       proof rules.passed_are_more_urgent(queue.ordinary, at - @critical_count, now)
-      prove queue.ordinary[..at - @critical_count] == @order[@critical_count..at]
       prove rules.is_filler(job, queue, now)
       prove ordinary.jobs == rules.lookahead_for(job, queue, now)
       proof rules.safe_starts_are(ordinary.jobs, now, job)

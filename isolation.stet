@@ -158,7 +158,6 @@ proof fn allowed_alike(
   claim rules.is_allowed(one, lone_queue, now) == rules.is_allowed(job, queue, now)
 
   lookaheads_are_twins(lone_queue.critical, queue.critical, places, now, job.deadline)
-  prove are_twins(lone_ahead, ahead, places)
   prove every k in 0..ahead.size {
     rules.is_unharmed(lone_ahead[..k + 1], now + job.cost)
       == rules.is_unharmed(ahead[..k + 1], now + job.cost)
@@ -182,14 +181,12 @@ proof fn start_alike(one: Job, event: Event, lone_queue: Queue, queue: Queue, pl
   claim event is :ran(_, job) and is_twin(one, job, places)
 
   now = start_of(event)
-  prove rules.is_most_urgent_ready(one, lone_queue.critical, now)
   prove rules.has_ready(queue.critical, now)
   prove every job in queue.critical {
     if rules.is_most_urgent_ready(job, queue.critical, now) {
       is_twin(one, job, places) and rules.is_allowed(job, queue, now)
     }
   } by {
-    prove is_twin(one, job, places)
     allowed_alike(one, job, lone_queue, queue, places, now)
   }
 }
@@ -231,7 +228,6 @@ proof fn wait_alike(one: Event, event: Event, lone_queue: Queue, queue: Queue, p
         and rules.is_next_release(pause.until, rules.lookahead_for(job, queue, now))
     }
   } by {
-    prove is_twin(pause.held, job, places)
     allowed_alike(pause.held, job, lone_queue, queue, places, now)
   }
 
@@ -240,7 +236,6 @@ proof fn wait_alike(one: Event, event: Event, lone_queue: Queue, queue: Queue, p
     :paused(_, other) => {
       prove rules.is_most_urgent_ready(other.held, queue.critical, now)
       prove rules.is_next_release(pause.until, rules.lookahead_for(other.held, queue, now))
-      prove other.until <= pause.until
     }
   }
 }
@@ -254,8 +249,6 @@ proof fn starts_at_once(event: Event, queue: Queue, job: Job) {
   }
 
   claim event is :ran(_, ran) and ran == job
-
-  prove rules.is_allowed(job, queue, start_of(event))
 }
 
 // After the events of the run alone, this is when a critical task's next job is released.
@@ -344,7 +337,6 @@ proof fn ordinary_step(split: Split, lone: [Event], events: [Event], event: Even
   require not rules.has_ready(queue.critical, start_of(event))
   claim are_in_step(split, lone, events + [event])
 
-  prove queue.ordinary.has(subject_of(event))
   prove rules.is_by_cut_off(end_of_one(event), queue)
 
   cut_offs_agree(split, lone, events, queue, end_of(events))
@@ -371,7 +363,6 @@ proof fn waiting_step(
 
   queues_are_twins(split, lone, events, lone_queue, queue)
   lone_has_ready(one, lone_queue)
-  prove rules.has_ready(queue.critical, start_of(one))
   wait_alike(one, event, lone_queue, queue, split.places)
 }
 
@@ -510,7 +501,6 @@ proof fn next_step(
 
   if not are_in_step(split, lone[..done], events) {
     follows_at(lone, split.alone, end, done - 1)
-    prove lone[..done - 1] + [lone[done - 1]] == lone[..done]
     prove every lone_queue: Queue {
       if follows(lone[done - 1], lone[..done - 1], split.alone, lone_queue) {
         keeps_up(split, lone[..done], events + [event])
@@ -521,7 +511,6 @@ proof fn next_step(
   } else if rules.has_ready(queue.critical, start_of(event)) {
     lone_run_goes_on(split, lone[..done], events, event, queue, end)
     follows_at(lone, split.alone, end, done)
-    prove lone[..done] + [lone[done]] == lone[..done + 1]
     prove every lone_queue: Queue {
       if follows(lone[done], lone[..done], split.alone, lone_queue) {
         keeps_up(split, lone[..done + 1], events + [event])
@@ -554,8 +543,6 @@ proof fn always_keeps_up(split: Split, lone: [Event], events: [Event], end: Int)
   earlier = events[..events.size - 1]
   done = matched(split, lone, earlier)
   always_keeps_up(split, lone, earlier, end)
-  follows_at(events, split.tasks, end, earlier.size)
-  prove earlier + [event] == events
   prove every queue: Queue {
     if follows(event, earlier, split.tasks, queue) {
       keeps_up(split, lone[..done], events)
