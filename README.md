@@ -149,7 +149,7 @@ end after the cut-off, the candidate is the most urgent ready one that would be 
 critical job's release. If there's none, the scheduler pauses until any upcoming job is released, even
 where the critical job wouldn't itself have been late.
 
-A decision takes about 7 ns with 4 tasks, 70 ns with 64 and 1 µs with 1,024, on an x86-64 server
+A decision takes about 8 ns with 4 tasks, 70 ns with 64 and 1 µs with 1,024, on an x86-64 server
 (bench/main.stet).
 
 Pausing doesn't guarantee that every deadline is met, so simulate your own tasks.
@@ -174,7 +174,7 @@ goes back. They speak only of each task's *next job*, the first that hasn't star
 - Every pause names an upcoming job that is more urgent than the held one, and ends by its release.
   Had the held job started, it would have been running at some more urgent job's release.
 - Asking again for any time within a pause or a sleep, however often, gives that same answer, and
-  changes nothing. That claim is in proved.stet.
+  changes nothing. That claim is in proved.stet. Asking for any other time cancels a pause.
 - A job starts only if that's *safe* for each job in its lookahead. That means that the lookahead
   still shows that job on time, or else that neither it nor any job ahead of it has to wait.
 - A job never keeps a more urgent upcoming one, of either kind, waiting until it's too late for that
@@ -196,9 +196,9 @@ goes back. They speak only of each task's *next job*, the first that hasn't star
   release.
 - There's a sleep only if no job is ready, and it ends at the next release.
 - Whatever came before, a restart leaves the same next jobs as a new scheduler has, in the same order,
-  with their times moved later by the time given. It changes nothing else. After any calls at all,
-  each job that starts or is named by a pause is of the last restart's timetable. That claim is in
-  proved.stet.
+  with their times moved later by the time given. It cancels any pause, and changes nothing else. After
+  any calls at all, each job that starts or is named by a pause is of the last restart's timetable.
+  That claim is in proved.stet.
 - Given values that are in range, `Scheduler(tasks)`, `decide` and `restart` always end, and never
   panic. The first fails with `NoTasks` just when there are no tasks.
 - `decide`, `finish` and `restart` never allocate. The compiler checks that in this package's own

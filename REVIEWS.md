@@ -1,4 +1,6 @@
 # Reviews
+Each review describes the code as it was then. The three bugs and gap 8 have since been fixed, and
+README.md now gives a rule for gap 1. The owner has kept the other gaps as limits.
 
 ## 2027-01-09, at f631657
 One bug. A task is given as (period, cost, deadline, offset), and a star marks it critical. A dash is

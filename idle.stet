@@ -63,8 +63,9 @@ pub data Pause {
   // The upcoming job that the lookahead shows to be late if the held one starts now. It may show
   // it late after the pause too. Or else it's the next critical job, whose cut-off is too soon.
   protects: Job,
-  // The first release of any upcoming job that is more urgent than the held one. In a pause for the
-  // cut-off, it's that of any upcoming job at all, since that one may fit.
+  // The first release of any upcoming job that is more urgent than the held one. If the held job is
+  // critical, or the pause is for the cut-off, any ordinary release counts too, since that job may
+  // fit.
   until: Int,
 }
 
@@ -72,7 +73,7 @@ pub data Pause {
 internal data Paused { start: Time, pause: Pause }
 
 pub type Decision =
-  // Run this job to its end, and then call `finish`.
+  // Run this job to its end, call `finish`, and wait out its whole cost before you ask again.
   | run(Job)
   // Stay idle on purpose, and ask again when the pause ends.
   | pause(Pause)
@@ -247,6 +248,7 @@ pub inline fn Scheduler.decide(edit self, now: Time) -> Decision {
   decision
 }
 
+// Decides for `now` from the order alone.
 inline fn Scheduler.decide_afresh(edit self, now: Time) -> Decision {
   spec queue = (old self).queue()
 
