@@ -1,16 +1,9 @@
-import idle { Job, Span, Task, Time, max_ticks }
+import idle { Job, Task, Time, max_ticks }
 import random
 import ../simulation { Run, compare }
+import ./helpers { critical, misses, task }
 import ./plain { nth_job }
 import ./samples { Mix, crowded_tasks, gapped_tasks, held_tasks, random_tasks }
-
-fn task(name: Str, period: Span, cost: Span, deadline: Span? = none, offset: Time = 0) -> Task {
-  Task { name, period, cost, deadline, offset }
-}
-
-fn critical(name: Str, period: Span, cost: Span, deadline: Span? = none, offset: Time = 0) -> Task {
-  Task { name, period, cost, deadline, offset, critical: true }
-}
 
 // One line for each event. A pause's line ends with its latest safe start.
 fn lines(run: Run, tasks: [Task]) -> List<Text> {
@@ -22,8 +15,6 @@ fn lines(run: Run, tasks: [Task]) -> List<Text> {
 }
 
 fn timeline(tasks: [Task], end: Time) -> List<Text> { lines(compare(tasks, end).lookahead, tasks) }
-
-fn misses(run: Run) -> List<Int> { run.score.tallies.map(tally => tally.missed) }
 
 test "a critical job goes first, and isn't held for an ordinary one" {
   tasks = [critical("meter", 50, 5), task("lamp", 50, 1, 2), task("beep", 50, 1, 1, offset: 2)]

@@ -1,9 +1,8 @@
 // The misses that README.md warns of. They follow from rules that the owner has chosen, which
 // NOTES.md lists.
 import idle { Pause, Scheduler, Task, too_long }
-import ../simulation { Run, compare }
-
-fn misses(run: Run) -> List<Int> { run.score.tallies.map(tally => tally.missed) }
+import ../simulation { compare }
+import ./helpers { misses }
 
 // The lookahead plays the meter after the check, and so finds it late. In fact it fits in 10..20.
 test "a pause for a job that wasn't at risk can cause the only miss" {

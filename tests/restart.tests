@@ -1,9 +1,6 @@
-import idle { Job, Pause, Scheduler, Span, Task, Time, max_ticks }
+import idle { Job, Pause, Scheduler, Task, Time, max_ticks }
 import sim
-
-fn task(name: Str, period: Span, cost: Span, deadline: Span? = none, offset: Time = 0) -> Task {
-  Task { name, period, cost, deadline, offset }
-}
+import ./helpers { task }
 
 const check = Task { name: "check", period: 20, cost: 2, deadline: 6, critical: true }
 

@@ -1,6 +1,7 @@
 import idle { Job, NoTasks, Pause, Task, max_ticks }
 import random
 import ../simulation { Event, Policy, Run, Score, Tally, compare, play }
+import ./helpers { misses }
 import ./plain { Plain, nth_job }
 import ./samples { Mix, crowded_tasks, gapped_tasks, held_tasks, random_tasks, stretched }
 
@@ -19,8 +20,8 @@ test "a pause saves the check that the always-busy scheduler makes late" {
   expect both.lookahead.events
     == [:paused(0, pause), :ran(4, first), :ran(6, bill), :ran(24, second)]
   expect both.always_busy.events == [:ran(0, bill), :ran(8, first), :ran(24, second)]
-  expect both.lookahead.score.tallies.map(tally => tally.missed) == [0, 0]
-  expect both.always_busy.score.tallies.map(tally => tally.missed) == [0, 1]
+  expect misses(both.lookahead) == [0, 0]
+  expect misses(both.always_busy) == [0, 1]
 }
 
 test "a run that ends in a pause counts only the part before its end" {
@@ -207,6 +208,6 @@ test "a job that fits in no gap runs once its deadline is the nearest" {
   )
 
   expect starts == [26]
-  expect both.lookahead.score.tallies.map(tally => tally.missed) == [1, 1]
-  expect both.always_busy.score.tallies.map(tally => tally.missed) == [0, 3]
+  expect misses(both.lookahead) == [1, 1]
+  expect misses(both.always_busy) == [0, 3]
 }

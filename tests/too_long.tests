@@ -1,39 +1,44 @@
-import idle { Span, Task, TooLong, max_ticks, too_long }
+import idle { Task, TooLong, max_ticks, too_long }
 import random
 import ../simulation { Policy, play }
+import ./helpers { task }
 import ./samples { Mix, Shape, random_tasks }
 
-fn task(period: Span, cost: Span, deadline: Span? = none) -> Task {
-  Task { name: "task", period, cost, deadline }
-}
-
 expect too_long([]) == []
-expect too_long([task(10, 12)]) == []
+expect too_long([task("slow", 10, 12)]) == []
 
 test "a cost equal to the room fits, whatever the offset" {
-  check = Task { ..task(20, 2, 5), offset: each(0, 1, max_ticks) }
-  expect too_long([task(100, 21), check]) == []
-  expect too_long([task(100, 22), check]) == [TooLong { task: 0, other: 1, room: 21 }]
+  check = Task { ..task("check", 20, 2, 5), offset: each(0, 1, max_ticks) }
+  expect too_long([task("billing", 100, 21), check]) == []
+  expect too_long([task("billing", 100, 22), check]) == [TooLong { task: 0, other: 1, room: 21 }]
 }
 
 test "a task isn't too long for its own room, which is never less than 0" {
-  expect too_long([task(10, 12), task(100, 1)]) == [TooLong { task: 1, other: 0, room: 0 }]
+  expect too_long([task("slow", 10, 12), task("lamp", 100, 1)])
+    == [TooLong { task: 1, other: 0, room: 0 }]
 }
 
 test "each task is named once, with the first of those that leave the least room" {
-  tasks = [task(100, 30), task(25, 3), task(20, 2, 6), task(22, 1, 2), task(200, 50)]
+  tasks = [
+    task("billing", 100, 30),
+    task("current", 25, 3),
+    task("check", 20, 2, 6),
+    task("watch", 22, 1, 2),
+    task("log", 200, 50),
+  ]
   expect too_long(tasks)
     == [TooLong { task: 0, other: 2, room: 22 }, TooLong { task: 4, other: 2, room: 22 }]
 }
 
 test "all tasks that leave no room are tied, however overloaded they are" {
-  expect too_long([task(10, 10), task(10, 11), task(10, 50)]).map(found => found.other) == [1, 0, 0]
+  tasks = [task("full", 10, 10), task("slow", 10, 11), task("hog", 10, 50)]
+  expect too_long(tasks).map(found => found.other) == [1, 0, 0]
 }
 
 test "the largest periods and costs don't overflow" {
-  expect too_long([task(max_ticks, max_ticks, 1), task(1, 1)])
+  expect too_long([task("hog", max_ticks, max_ticks, 1), task("fast", 1, 1)])
     == [TooLong { task: 0, other: 1, room: 0 }, TooLong { task: 1, other: 0, room: 0 }]
-  expect too_long([task(max_ticks, 1), task(max_ticks, max_ticks / 2)]) == []
+  expect too_long([task("rare", max_ticks, 1), task("hog", max_ticks, max_ticks / 2)]) == []
 }
 
 test "the answer matches a search of every pair" (seed: u32, shape: Shape) {
@@ -83,10 +88,10 @@ test "if a task that is too long runs between two jobs of the other, the second 
 }
 
 test "a job as long as the room runs with no miss, and a longer one doesn't" {
-  check = task(each(8..12), each(1..4), each(3..8))
-  [found] = too_long([check, task(1000, 100)]) else panic("expected one task")
+  check = task("check", each(8..12), each(1..4), each(3..8))
+  [found] = too_long([check, task("log", 1000, 100)]) else panic("expected one task")
   for extra in 0..=1 {
-    score = play([check, task(1000, found.room + extra)], :always_busy, 100, _ => {})
+    score = play([check, task("log", 1000, found.room + extra)], :always_busy, 100, _ => {})
     expect score.tallies[0].missed == extra
   }
 }

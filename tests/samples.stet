@@ -1,3 +1,4 @@
+// Draws sets of tasks for the tests to try.
 import idle { Task, Time, max_ticks }
 import random
 
