@@ -2,7 +2,8 @@
 // wait out each job's cost.
 import idle { Decision, Job, Pause, Scheduler, Task }
 import random
-import ../simulation { Event, compare }
+import ../simulation { compare }
+import ./controller { Step, control, follow, steps_of, timeline }
 import ./samples { Mix, gapped_tasks, held_tasks, random_tasks }
 
 const tasks: List<Task> = [
@@ -28,20 +29,17 @@ test "asking again during a pause gives the same pause" {
 }
 
 test "a controller that asks on every tick while it waits misses nothing" {
-  var scheduler = Scheduler(tasks), now = 0, lines = List<Text>()
-  while now < 10_000 {
-    if scheduler.decide(now) is :run(job) {
-      lines.push("{now}..{now + job.cost} {tasks[job.task].name}")
-      now += job.cost
-      scheduler.finish()
-      expect now <= job.deadline
-    } else {
-      now += 1
-    }
-  }
+  var scheduler = Scheduler(tasks)
+  jobs = control(edit scheduler, 0, 10_000, (edit _, step) => next_tick(step)).filter(is_job)
+  expect late_tasks(jobs, ticks_short: 0) == []
+  expect timeline(jobs[..4], tasks)
+    == ["4..12 meter", "12..14 check", "14..25 billing", "25..28 log"]
+  expect jobs.size == 500 + 100 + 100 + 50
+}
 
-  expect lines[..4] == ["4..12 meter", "12..14 check", "14..25 billing", "25..28 log"]
-  expect lines.size == 500 + 100 + 100 + 50
+// Waits out a job's cost, but only one tick of a pause or a sleep.
+fn next_tick(step: Step) -> Int {
+  if is_job(step) { step.end() } else { step.start + 1 }
 }
 
 test "a restart cancels a pause" {
@@ -72,39 +70,27 @@ test "however often a controller asks while it waits, it gets the simulated run"
   for _ in 0..10 {
     mixed = Mix.mixed.marked(random_tasks(edit rng), edit rng)
     for sample in [mixed, gapped_tasks(edit rng), held_tasks(edit rng)] {
-      expect impatient_run(sample, 200, edit rng) == compare(sample, 200).lookahead.events
+      var scheduler = Scheduler(sample)
+      steps = control(
+        edit scheduler,
+        0,
+        200,
+        (edit waiting, step) => ask_again(edit waiting, step, edit rng),
+      )
+      expect steps.filter(step => step.decision is not :sleep(_))
+        == steps_of(compare(sample, 200).lookahead)
     }
   }
 }
 
-// Waits out each job's cost. In each pause or sleep, it asks again for any of its times.
-fn impatient_run(sample: [Task], end: Int, edit rng: random.Rng) -> List<Event> {
-  var scheduler = Scheduler(sample), now = 0, events = List<Event>()
-  while now < end {
-    decision = scheduler.decide(now)
-    until = match decision {
-      :run(job) => {
-        events.push(:ran(now, job))
-        scheduler.finish()
-        now += job.cost
-        continue
-      }
-      :pause(pause) => {
-        events.push(:paused(now, pause))
-        pause.until
-      }
-      :sleep(time) => time
-      :busy(_) => panic("each job is finished before the next decision")
-    }
-
-    for _ in 0..rng.below(6) {
-      expect scheduler.decide(rng.between(now, until - 1)) == decision
-    }
-
-    now = until
+// Waits out a job's cost. In a pause or a sleep, it asks again for any of that step's times.
+fn ask_again(edit scheduler: Scheduler, step: Step, edit rng: random.Rng) -> Int {
+  if is_job(step) { return step.end() }
+  for _ in 0..rng.below(6) {
+    expect scheduler.decide(rng.between(step.start, step.end() - 1)) == step.decision
   }
 
-  events
+  step.end()
 }
 
 test "a controller whose jobs end early gets the simulated run if it waits out their costs" {
@@ -115,39 +101,23 @@ test "a controller whose jobs end early gets the simulated run if it waits out t
     Task { name: "d", period: 40, cost: 11, deadline: 19, offset: 5, critical: true },
   ]
 
-  simulated = compare(sample, 10_000).lookahead.events.filter(event => event is :ran(_, _))
-  patient = run_a_tick_short(sample, waits_out_cost: true)
-  expect patient == simulated
-  expect late_tasks(patient) == []
+  // Each job takes a tick less than its cost. Only the hasty controller goes on as soon as it ends.
+  var patient = Scheduler(sample), hasty = Scheduler(sample)
+  patient_jobs = follow(edit patient, 0, 10_000).filter(is_job)
+  expect patient_jobs == steps_of(compare(sample, 10_000).lookahead).filter(is_job)
+  expect late_tasks(patient_jobs, ticks_short: 1) == []
 
   // This is the limit that README.md gives.
-  expect late_tasks(run_a_tick_short(sample, waits_out_cost: false)) == List.filled(50, 3)
+  hasty_steps = control(edit hasty, 0, 10_000, (edit _, step) => step.end() - Int(is_job(step)))
+  expect late_tasks(hasty_steps, ticks_short: 1) == List.filled(50, 3)
 }
 
-// Returns the jobs that start in 10,000 ticks, if each takes a tick less than its cost.
-fn run_a_tick_short(sample: [Task], waits_out_cost: Bool) -> List<Event> {
-  var scheduler = Scheduler(sample), now = 0, events = List<Event>()
-  while now < 10_000 {
-    match scheduler.decide(now) {
-      :run(job) => {
-        events.push(:ran(now, job))
-        now += job.cost - 1
-        scheduler.finish()
-        if waits_out_cost { now += 1 }
-      }
-      :pause(pause) => now = pause.until
-      :sleep(until) => now = until
-      :busy(_) => panic("each job is finished before the next decision")
-    }
-  }
+fn is_job(step: Step) -> Bool { step.decision is :run(_) }
 
-  events
-}
-
-// The task of each job that is late even though it's a tick short.
-fn late_tasks(events: [Event]) -> List<Int> {
-  events.filter_map(event => {
-    :ran(start, job) = event else return none
-    if start + job.cost - 1 > job.deadline { Int(job.task) } else { none }
+// The task of each job that is late, if every job takes this much less than its cost.
+fn late_tasks(steps: [Step], ticks_short: Int) -> List<Int> {
+  steps.filter_map(step => {
+    :run(job) = step.decision else return none
+    if step.end() - ticks_short > job.deadline { Int(job.task) } else { none }
   })
 }

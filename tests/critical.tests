@@ -1,32 +1,27 @@
 import idle { Job, Task, Time, max_ticks }
 import random
-import ../simulation { Run, compare }
+import ../simulation { compare }
+import ./controller { steps_of, timeline }
 import ./helpers { critical, misses, task }
 import ./plain { nth_job }
 import ./samples { Mix, crowded_tasks, gapped_tasks, held_tasks, random_tasks }
 
-// One line for each event. A pause's line ends with its latest safe start.
-fn lines(run: Run, tasks: [Task]) -> List<Text> {
-  run.events.map(event => match event {
-    :ran(start, job) => "{start}..{start + job.cost} {tasks[job.task].name}"
-    :paused(start, pause) => "{start}..{pause.until} hold {tasks[pause.held.task].name}"
-      + " for {tasks[pause.protects.task].name} ({pause.latest_safe_start})"
-  })
+// The timeline of a run with the lookahead.
+fn simulated(tasks: [Task], end: Time) -> List<Text> {
+  timeline(steps_of(compare(tasks, end).lookahead), tasks)
 }
-
-fn timeline(tasks: [Task], end: Time) -> List<Text> { lines(compare(tasks, end).lookahead, tasks) }
 
 test "a critical job goes first, and isn't held for an ordinary one" {
   tasks = [critical("meter", 50, 5), task("lamp", 50, 1, 2), task("beep", 50, 1, 1, offset: 2)]
   both = compare(tasks, 50)
   run = each(both.lookahead, both.always_busy)
-  expect lines(run, tasks) == ["0..5 meter", "5..6 lamp", "6..7 beep"]
+  expect timeline(steps_of(run), tasks) == ["0..5 meter", "5..6 lamp", "6..7 beep"]
   expect misses(run) == [0, 1, 1]
 }
 
 test "a held critical job starts at the same time when an ordinary one fills its wait" {
   tasks = [critical("check", 20, 2, 3, offset: 4), critical("meter", 50, 8), task("lamp", 50, 1)]
-  expect timeline(tasks, 20)
+  expect simulated(tasks, 20)
     == ["0..1 lamp", "1..4 hold meter for check (-3)", "4..6 check", "6..14 meter"]
 }
 
@@ -38,7 +33,7 @@ test "ordinary work goes on while a critical job that fits in no gap is held" {
     task("current", 25, 3, offset: 2),
   ]
 
-  expect timeline(tasks, 30) == [
+  expect simulated(tasks, 30) == [
     "0..2 check",
     "2..5 current",
     "5..12 hold billing for poll (1)",
@@ -58,39 +53,39 @@ test "ordinary work goes on while a critical job that fits in no gap is held" {
 const held: List<Task> = [critical("check", 20, 2, 5, offset: 10), critical("billing", 100, 15)]
 
 test "an ordinary job that is over by the next critical release fills the wait" {
-  expect timeline(held + [task("log", 100, 10)], 27)
+  expect simulated(held + [task("log", 100, 10)], 27)
     == ["0..10 log", "10..12 check", "12..27 billing"]
 }
 
 test "the most urgent ordinary job that fits is the one that fills the wait" {
-  expect timeline(held + [task("upload", 100, 11, 50), task("log", 100, 3)], 27)
+  expect simulated(held + [task("upload", 100, 11, 50), task("log", 100, 3)], 27)
     == ["0..3 log", "3..10 hold billing for check (-2)", "10..12 check", "12..27 billing"]
 }
 
 test "a job doesn't fill the wait if its own lookahead holds it, and no other is then tried" {
   tasks = held + [task("log", 100, 8), task("beep", 100, 1, 2, offset: 3)]
-  expect timeline(tasks, 10)
+  expect simulated(tasks, 10)
     == ["0..3 hold billing for check (-2)", "3..4 beep", "4..10 hold billing for check (-2)"]
-  expect timeline(tasks + [task("blink", 400, 1)], 3) == ["0..3 hold billing for check (-2)"]
+  expect simulated(tasks + [task("blink", 400, 1)], 3) == ["0..3 hold billing for check (-2)"]
 }
 
 test "a job that fills the wait has to be over by a less urgent critical job's release too" {
   tasks = held + [critical("audit", 200, 1, offset: 6)]
-  expect timeline(tasks + [task("log", 100, 8)], 10) == ["0..10 hold billing for check (-2)"]
-  expect timeline(tasks + [task("log", 100, 6)], 10)
+  expect simulated(tasks + [task("log", 100, 8)], 10) == ["0..10 hold billing for check (-2)"]
+  expect simulated(tasks + [task("log", 100, 6)], 10)
     == ["0..6 log", "6..10 hold billing for check (-2)"]
 }
 
 test "a pause for an ordinary job ends by the next critical job's release" {
   check = critical("check", 20, 2, 6, offset: 10)
   tasks = [check, task("billing", 100, 14), task("beep", 50, 1, 1, offset: 12)]
-  expect timeline(tasks, 30)
+  expect simulated(tasks, 30)
     == ["0..10 hold billing for beep (-2)", "10..12 check", "12..13 beep", "13..27 billing"]
 }
 
 test "a job that would end after the cut-off never starts, and stays its task's next job" {
   tasks = [critical("check", 20, 2, 6), task("billing", 30, 23)]
-  expect timeline(tasks, 40) == [
+  expect simulated(tasks, 40) == [
     "0..2 check",
     "2..20 hold billing for check (1)",
     "20..22 check",
@@ -103,16 +98,16 @@ test "a job that would end after the cut-off never starts, and stays its task's 
 
 test "a job may end at the cut-off" {
   tasks = [critical("check", 20, 2, 6), task("billing", 30, 22)]
-  expect timeline(tasks, 26) == ["0..2 check", "2..24 billing", "24..26 check"]
+  expect simulated(tasks, 26) == ["0..2 check", "2..24 billing", "24..26 check"]
   expect misses(compare(tasks, 40).lookahead)[0] == 0
 }
 
 test "the next critical job has to end by every other critical task's release" {
   check = critical("check", 20, 2, 10, offset: 10)
   relay = critical("relay", 40, 3, 3, offset: 15)
-  expect timeline([check, relay, task("log", 100, 13)], 30)
+  expect simulated([check, relay, task("log", 100, 13)], 30)
     == ["0..13 log", "13..15 check", "15..18 relay"]
-  expect timeline([check, relay, task("log", 100, 14)], 30) == [
+  expect simulated([check, relay, task("log", 100, 14)], 30) == [
     "0..10 hold log for check (-1)",
     "10..12 check",
     "12..15 hold log for relay (1)",
@@ -124,30 +119,30 @@ test "the next critical job has to end by every other critical task's release" {
 test "of two critical jobs released together, the more urgent is next, and can't be delayed" {
   check = critical("check", 20, 2, 10, offset: 10)
   relay = critical("relay", 40, 3, 8, offset: 10)
-  expect timeline([check, relay, task("log", 100, 10)], 30)
+  expect simulated([check, relay, task("log", 100, 10)], 30)
     == ["0..10 log", "10..13 relay", "13..15 check"]
-  expect timeline([check, relay, task("log", 100, 11)], 30)
+  expect simulated([check, relay, task("log", 100, 11)], 30)
     == ["0..10 hold log for relay (-1)", "10..13 relay", "13..15 check", "15..26 log"]
 }
 
 test "the next critical job has to end by its own task's following release" {
   check = critical("check", 10, 2, 50, offset: 5)
-  expect timeline([check, task("log", 100, 13)], 15) == ["0..13 log", "13..15 check"]
-  expect timeline([check, task("log", 100, 14)], 15)
+  expect simulated([check, task("log", 100, 13)], 15) == ["0..13 log", "13..15 check"]
+  expect simulated([check, task("log", 100, 14)], 15)
     == ["0..5 hold log for check (-1)", "5..7 check", "7..21 log"]
 }
 
 test "a job goes ahead of one that doesn't fit only if it's over by the critical release" {
   check = critical("check", 20, 2, 6, offset: 10)
   tasks = [check, task("billing", 100, 15), task("log", 200, 11), task("lamp", 300, 10)]
-  expect timeline(tasks, 30)
+  expect simulated(tasks, 30)
     == ["0..10 lamp", "10..12 check", "12..27 billing", "27..30 hold log for check (23)"]
-  expect lines(compare(tasks, 30).always_busy, tasks)[0] == "0..15 billing"
+  expect timeline(steps_of(compare(tasks, 30).always_busy), tasks)[0] == "0..15 billing"
 }
 
 test "a pause for the cut-off ends at any release, since that job may fit" {
   check = critical("check", 20, 2, 6, offset: 10)
-  expect timeline([check, task("billing", 100, 15), task("lamp", 300, 1, offset: 4)], 30) == [
+  expect simulated([check, task("billing", 100, 15), task("lamp", 300, 1, offset: 4)], 30) == [
     "0..4 hold billing for check (-1)",
     "4..5 lamp",
     "5..10 hold billing for check (-1)",
@@ -160,9 +155,9 @@ test "the lookahead judges a job that would go ahead, and no other job is then t
   check = critical("check", 20, 2, 6, offset: 10)
   beep = task("beep", 50, 1, 2, offset: 4)
   tasks = [check, task("billing", 100, 15), task("lamp", 300, 8), beep]
-  expect timeline(tasks, 10)
+  expect simulated(tasks, 10)
     == ["0..4 hold lamp for beep (-3)", "4..5 beep", "5..10 hold billing for check (-1)"]
-  expect timeline(tasks + [task("blink", 400, 1)], 4) == ["0..4 hold lamp for beep (-3)"]
+  expect simulated(tasks + [task("blink", 400, 1)], 4) == ["0..4 hold lamp for beep (-3)"]
 }
 
 test "when the charger's billing grows too long, only billing misses" {
@@ -185,7 +180,7 @@ test "when the charger's billing grows too long, only billing misses" {
 
 test "the largest times and costs don't overflow the cut-off" {
   check = critical("check", max_ticks, each(1, max_ticks), offset: max_ticks)
-  expect timeline([check, task("log", max_ticks, max_ticks, offset: 1)], max_ticks)[0]
+  expect simulated([check, task("log", max_ticks, max_ticks, offset: 1)], max_ticks)[0]
     == if check.cost == 1 {
       "1..{max_ticks + 1} log"
     } else {

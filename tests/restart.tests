@@ -1,33 +1,9 @@
-import idle { Job, Pause, Scheduler, Task, Time, max_ticks }
+import idle { Job, Pause, Scheduler, Task, max_ticks }
 import sim
+import ./controller { follow, timeline }
 import ./helpers { task }
 
 const check = Task { name: "check", period: 20, cost: 2, deadline: 6, critical: true }
-
-// Does what each decision says from `start` until `end`, and returns a line for each. A pause's
-// line ends with its latest safe start.
-fn follow(edit scheduler: Scheduler, tasks: [Task], start: Time, end: Time) -> List<Text> {
-  var now: Int = start, lines = List<Text>()
-  while now < end {
-    (until, what) = match scheduler.decide(now) {
-      :run(job) => {
-        scheduler.finish()
-        (now + job.cost, tasks[job.task].name)
-      }
-      :pause(pause) => {
-        held = "hold {tasks[pause.held.task].name} for {tasks[pause.protects.task].name}"
-        (pause.until, "{held} ({pause.latest_safe_start})")
-      }
-      :sleep(until) => (until, "sleep")
-      :busy(_) => panic("each job is finished before the next decision")
-    }
-
-    lines.push("{now}..{until} {what}")
-    now = until
-  }
-
-  lines
-}
 
 test "after a standby, a restart leaves no stale job to work through" {
   tasks = [
@@ -38,9 +14,9 @@ test "after a standby, a restart leaves no stale job to work through" {
   ]
 
   var scheduler = Scheduler(tasks)
-  _ = follow(edit scheduler, tasks, 0, 50)
+  _ = follow(edit scheduler, 0, 50)
   scheduler.restart(60_000)
-  expect follow(edit scheduler, tasks, 60_000, 60_037) == [
+  expect timeline(follow(edit scheduler, 60_000, 60_037), tasks) == [
     "60000..60002 check",
     "60002..60005 current",
     "60005..60007 sleep",
@@ -64,23 +40,24 @@ test "a restart during a pause forgets both of its jobs" {
     until: 7,
   })
 
-  expect follow(edit scheduler, billing_and_check, 7, 17) == ["7..9 check", "9..17 billing"]
+  expect timeline(follow(edit scheduler, 7, 17), billing_and_check)
+    == ["7..9 check", "9..17 billing"]
 }
 
 test "a restart may be for a time that is still to come" {
   var scheduler = Scheduler(billing_and_check)
   scheduler.restart(1003)
-  expect follow(edit scheduler, billing_and_check, 990, 1007)
+  expect timeline(follow(edit scheduler, 990, 1007), billing_and_check)
     == ["990..1003 sleep", "1003..1007 hold billing for check (1002)"]
 }
 
 test "a restart forgets a starving job" {
   tasks = [check, task("billing", 30, 23)]
   var scheduler = Scheduler(tasks)
-  _ = follow(edit scheduler, tasks, 0, 82)
+  _ = follow(edit scheduler, 0, 82)
   expect scheduler.decide(82) is :pause(Pause { held: Job { release: 0, .. }, until: 100, .. })
   scheduler.restart(100)
-  expect follow(edit scheduler, tasks, 100, 120)
+  expect timeline(follow(edit scheduler, 100, 120), tasks)
     == ["100..102 check", "102..120 hold billing for check (101)"]
   expect scheduler.decide(102) is :pause(pause)
     and pause.held == Job { task: 1, release: 100, deadline: 130, cost: 23 }
@@ -90,9 +67,9 @@ test "a restart's jobs are new ones, even where their times repeat" {
   tasks = [task("log", 30, 1, 10), task("lamp", 10, 1)]
   expected: List<Text> = ["0..1 log", "1..2 lamp", "2..10 sleep", "10..11 lamp"]
   var scheduler = Scheduler(tasks)
-  expect follow(edit scheduler, tasks, 0, 11) == expected
+  expect timeline(follow(edit scheduler, 0, 11), tasks) == expected
   scheduler.restart(0)
-  expect follow(edit scheduler, tasks, 0, 11) == expected
+  expect timeline(follow(edit scheduler, 0, 11), tasks) == expected
 }
 
 test "only the last restart counts" {
@@ -100,7 +77,7 @@ test "only the last restart counts" {
   var scheduler = Scheduler(tasks)
   scheduler.restart(500)
   scheduler.restart(200)
-  expect follow(edit scheduler, tasks, 200, 214)
+  expect timeline(follow(edit scheduler, 200, 214), tasks)
     == ["200..203 sleep", "203..204 lamp", "204..213 sleep", "213..214 lamp"]
 }
 
@@ -115,7 +92,7 @@ test "a restart doesn't interrupt a running job, even for a critical one" {
   tasks = [check, task("billing", 100, 15)]
   billing = Job { task: 1, release: 0, deadline: 100, cost: 15 }
   var scheduler = Scheduler(tasks)
-  _ = follow(edit scheduler, tasks, 0, 2)
+  _ = follow(edit scheduler, 0, 2)
   expect scheduler.decide(2) == :run(billing)
   scheduler.restart(5)
   expect scheduler.decide(each(0, 5, 1000)) == :busy(billing)
