@@ -2,7 +2,7 @@ import idle { Job, Task, Time, max_ticks }
 import random
 import ../simulation { compare }
 import ./controller { steps_of, timeline }
-import ./helpers { critical, misses, task }
+import ./helpers { critical, misses, rank, task }
 import ./plain { nth_job }
 import ./samples { Mix, crowded_tasks, gapped_tasks, held_tasks, random_tasks }
 
@@ -281,10 +281,6 @@ fn has_harmless_job(jobs: [Job], tasks: [Task], paused_at: Int, now: Int) -> Boo
   jobs.all(
     other => other == first or other.release <= paused_at or now + first.cost <= other.release
   )
-}
-
-fn rank(job: Job, tasks: [Task]) -> (Bool, Int, Int, Int) {
-  (not tasks[job.task].critical, job.deadline, job.release, job.task)
 }
 
 test "marking every task critical changes no event and no score" (seed: u32, end: u8) {

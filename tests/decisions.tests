@@ -1,6 +1,7 @@
-import idle { Decision, Pause, Scheduler, Task, Time, max_ticks }
+import idle { Decision, Scheduler, Task, Time, max_ticks }
 import random
-import ./plain { Plain, moved }
+import ./helpers { Retiming }
+import ./plain { Plain }
 import ./samples { Mix, Shape, crowded_tasks, extreme_time, gapped_tasks, held_tasks, random_tasks }
 
 // The caller is unruly: it asks early, late and in the middle of jobs, and its jobs take any time.
@@ -62,7 +63,7 @@ test "a restarted scheduler decides as a new one does, with every time moved lat
     var fresh = Scheduler(tasks), now: Time = min(shape.start, max_ticks - time)
     for _ in 0..40 {
       decision = fresh.decide(now)
-      expect restarted.decide(now + time) == moved_decision(decision, time)
+      expect restarted.decide(now + time) == retimed(decision, Retiming { delay: time })
       if decision is :run(_) {
         fresh.finish()
         restarted.finish()
@@ -73,17 +74,12 @@ test "a restarted scheduler decides as a new one does, with every time moved lat
   }
 }
 
-fn moved_decision(decision: Decision, ticks: Int) -> Decision {
+fn retimed(decision: Decision, retiming: Retiming) -> Decision {
   match decision {
-    :run(job) => :run(moved(job, ticks))
-    :pause(pause) => :pause(Pause {
-      held: moved(pause.held, ticks),
-      latest_safe_start: pause.latest_safe_start + ticks,
-      protects: moved(pause.protects, ticks),
-      until: pause.until + ticks,
-    })
-    :sleep(until) => :sleep(until + ticks)
-    :busy(job) => :busy(moved(job, ticks))
+    :run(job) => :run(retiming.job(job))
+    :pause(pause) => :pause(retiming.pause(pause))
+    :sleep(until) => :sleep(retiming.time(until))
+    :busy(job) => :busy(retiming.job(job))
   }
 }
 

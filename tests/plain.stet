@@ -31,7 +31,7 @@ pub fn Plain.decide(edit self, now: Int, looks_ahead: Bool = true) -> Decision {
 
 fn Plain.work_out(edit self, now: Int, looks_ahead: Bool) -> Decision {
   jobs = List
-    .filled_by(@tasks.size, index => moved(nth_job(@tasks, index, @started[index]), @origin))
+    .filled_by(@tasks.size, index => nth_job(@tasks, index, @started[index], @origin))
     .sorted_by(job => (not @is_critical(job), job.deadline, job.release, job.task))
 
   ready = jobs.first_where(job => job.release <= now) else return :sleep(first_release(jobs))
@@ -99,15 +99,12 @@ fn Plain.start(edit self, ready: Job) -> Decision {
   :run(ready)
 }
 
-pub fn nth_job(tasks: [Task], index: Size, number: Int) -> Job {
+// A task's job in a timetable that starts at `origin`, where the first job's number is 0.
+pub fn nth_job(tasks: [Task], index: Size, number: Int, origin: Int = 0) -> Job {
   task = tasks[index]
-  release = task.offset + number * task.period
+  release = origin + task.offset + number * task.period
   deadline = release + (task.deadline else task.period)
   Job { task: index, release, deadline, cost: task.cost }
-}
-
-pub fn moved(job: Job, ticks: Int) -> Job {
-  Job { ..job, release: job.release + ticks, deadline: job.deadline + ticks }
 }
 
 // Searches by halves for the last time at which `ready` could end, and either be out of the way

@@ -1,7 +1,7 @@
 import idle { Job, NoTasks, Pause, Task, max_ticks }
 import random
 import ../simulation { Event, Policy, Run, Score, Tally, compare, play }
-import ./helpers { misses }
+import ./helpers { Retiming, misses, urgency }
 import ./plain { Plain, nth_job }
 import ./samples { Mix, crowded_tasks, gapped_tasks, held_tasks, random_tasks, stretched }
 
@@ -68,8 +68,8 @@ test "a run is the same in the shortest ticks that fit" (seed: u32, length: u8) 
   factor = max_ticks / max(128, Int(length))
   small = compare(tasks, length)
   large = compare(tasks.map(task => stretched(task, factor)), factor * length)
-  expect large.lookahead == retimed(small.lookahead, factor, 0)
-  expect large.always_busy == retimed(small.always_busy, factor, 0)
+  expect large.lookahead == retimed(small.lookahead, Retiming { factor })
+  expect large.always_busy == retimed(small.always_busy, Retiming { factor })
 }
 
 test "a run is the same if it ends at the clock's last tick" (seed: u32, length: u8) {
@@ -79,31 +79,19 @@ test "a run is the same if it ends at the clock's last tick" (seed: u32, length:
   delay = max_ticks - end
   early = compare(tasks, end)
   late = compare(tasks.map(task => Task { ..task, offset: task.offset + delay }), max_ticks)
-  expect late.lookahead == retimed(early.lookahead, 1, delay)
-  expect late.always_busy == retimed(early.always_busy, 1, delay)
+  expect late.lookahead == retimed(early.lookahead, Retiming { delay })
+  expect late.always_busy == retimed(early.always_busy, Retiming { delay })
 }
 
-// The same run, stretched by `factor` and then moved `delay` ticks later.
-fn retimed(run: Run, factor: Int, delay: Int) -> Run {
+fn retimed(run: Run, retiming: Retiming) -> Run {
   events: List<Event> = run.events.map(event => match event {
-    :ran(start, job) => :ran(start * factor + delay, retimed_job(job, factor, delay))
-    :paused(start, pause) => :paused(start * factor + delay, Pause {
-      held: retimed_job(pause.held, factor, delay),
-      latest_safe_start: pause.latest_safe_start * factor + delay,
-      protects: retimed_job(pause.protects, factor, delay),
-      until: pause.until * factor + delay,
-    })
+    :ran(start, job) => :ran(retiming.time(start), retiming.job(job))
+    :paused(start, pause) => :paused(retiming.time(start), retiming.pause(pause))
   })
 
-  Run { events, score: Score { ..run.score, paused_ticks: run.score.paused_ticks * factor } }
-}
-
-fn retimed_job(job: Job, factor: Int, delay: Int) -> Job {
-  Job {
-    task: job.task,
-    release: job.release * factor + delay,
-    deadline: job.deadline * factor + delay,
-    cost: job.cost * factor,
+  Run {
+    events,
+    score: Score { ..run.score, paused_ticks: run.score.paused_ticks * retiming.factor },
   }
 }
 
@@ -138,9 +126,6 @@ test "jobs run in turn, once each, and every pause ends in time" (seed: u32) {
     }
   })
 }
-
-// The more urgent job has the lesser value.
-fn urgency(job: Job, tasks: [Task]) -> (Bool, Int) { (not tasks[job.task].critical, job.deadline) }
 
 fn plain_run(tasks: [Task], policy: Policy, end: Int) -> Run {
   var plain = Plain(tasks), events = List<Event>(), free_at = 0, paused_ticks = 0, is_paused = false
