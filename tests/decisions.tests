@@ -4,20 +4,10 @@ import ./helpers { Retiming }
 import ./plain { Plain }
 import ./samples { Mix, Shape, crowded_tasks, extreme_time, gapped_tasks, held_tasks, random_tasks }
 
-// The caller is unruly: it asks early, late and in the middle of jobs, and its jobs take any time.
 test "every decision is the plain scheduler's" (seed: u32) {
   var rng = random.new(seed)
   tasks = each(Mix.all).marked(random_tasks(edit rng), edit rng)
-  var scheduler = Scheduler(tasks), plain = Plain(tasks), now = 0
-  for _ in 0..300 {
-    expect scheduler.decide(now) == plain.decide(now)
-    if scheduler.running is not none and rng.below(4) > 0 {
-      scheduler.finish()
-      plain.finish()
-    }
-
-    now += rng.below(if rng.below(20) == 0 { 30 } else { 3 })
-  }
+  _ = check_decisions(tasks, :small, edit rng, :steady)
 }
 
 test "so is every decision on large sets and times, with a clock that goes back" (seed: u32) {
@@ -46,7 +36,7 @@ test "so is every decision with restarts at any moment, even in the middle of a 
   var rng = random.new(seed)
   shape = each(Shape.all)
   tasks = each(Mix.all).marked(shape.tasks(edit rng), edit rng)
-  _ = check_decisions(tasks, shape, edit rng, restarts: true)
+  _ = check_decisions(tasks, shape, edit rng, :restarting)
 }
 
 // This doesn't depend on the plain scheduler.
@@ -100,15 +90,23 @@ test "each shape of task set leads to every kind of decision" {
 
 fn is_pause(decision: Decision) -> Bool { decision is :pause(_) }
 
+// Every caller asks early, late and in the middle of jobs, and its jobs take any time. A steady
+// one's clock only goes forward. The others' clocks also go back, and the last restarts as well.
+table Caller | asks: Size {
+  steady     | 300
+  erratic    | 100
+  restarting | 100
+}
+
 // Asks both schedulers at the same times, and returns the decisions that they agreed on.
 fn check_decisions(
   tasks: [Task],
   shape: Shape,
   edit rng: random.Rng,
-  restarts: Bool = false,
+  caller: Caller = :erratic,
 ) -> List<Decision> {
   var scheduler = Scheduler(tasks), plain = Plain(tasks), now = shape.start
-  List.filled_by(100, _ => {
+  List.filled_by(caller.asks, _ => {
     decision = scheduler.decide(now)
     expect decision == plain.decide(now)
     if scheduler.running is not none and rng.below(4) > 0 {
@@ -116,8 +114,12 @@ fn check_decisions(
       plain.finish()
     }
 
-    now = next_reading(now, decision, shape, edit rng)
-    if restarts and rng.below(16) == 0 {
+    now = match caller {
+      :steady => now + rng.below(if rng.below(20) == 0 { 30 } else { 3 })
+      :erratic | :restarting => next_reading(now, decision, shape, edit rng)
+    }
+
+    if caller == :restarting and rng.below(16) == 0 {
       time = if rng.below(4) == 0 { extreme_time(edit rng) } else { now }
       scheduler.restart(time)
       plain.restart(time)
