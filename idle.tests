@@ -98,7 +98,7 @@ test "a job that ends before an overload is released doesn't wait for it" {
   expect overlaps.decide(0) is :pause(Pause { until: 5, .. })
 }
 
-test "the largest times and costs don't overflow" {
+test "the largest times and costs don't overflow a decision" {
   var tasks = List.filled(20, task("hog", max_ticks, max_ticks, deadline: 1, offset: 2))
   tasks.push(task("hog", max_ticks, max_ticks))
   var crowded = Scheduler(tasks)

@@ -4,35 +4,41 @@ import ./helpers { Retiming }
 import ./plain { Plain }
 import ./samples { Mix, Shape, crowded_tasks, extreme_time, gapped_tasks, held_tasks, random_tasks }
 
-test "every decision is the plain scheduler's" (seed: u32) {
+test "decisions match the plain scheduler's on a few tasks, with a clock that goes forward" (
+  seed: u32,
+) {
   var rng = random.new(seed)
   tasks = each(Mix.all).marked(random_tasks(edit rng), edit rng)
   _ = check_decisions(tasks, :small, edit rng, :steady)
 }
 
-test "so is every decision on large sets and times, with a clock that goes back" (seed: u32) {
+test "decisions match the plain scheduler's on large sets and times, with a clock that goes back" (
+  seed: u32,
+) {
   var rng = random.new(seed)
   shape = each(Shape.all)
   _ = check_decisions(each(Mix.all).marked(shape.tasks(edit rng), edit rng), shape, edit rng)
 }
 
-test "so is every decision in the gaps between critical jobs" (seed: u32) {
+test "decisions match the plain scheduler's in the gaps between critical jobs" (seed: u32) {
   var rng = random.new(seed)
   _ = check_decisions(gapped_tasks(edit rng), :small, edit rng)
 }
 
-test "so is every decision while a critical job is held" (seed: u32) {
+test "decisions match the plain scheduler's while a critical job is held" (seed: u32) {
   var rng = random.new(seed)
   _ = check_decisions(held_tasks(edit rng), :small, edit rng)
 }
 
-test "so is every decision on 300 tasks" {
+test "decisions match the plain scheduler's on 300 tasks" {
   var rng = random.new(1)
   tasks = each(Mix.all).marked(crowded_tasks(edit rng, 300), edit rng)
   expect check_decisions(tasks, :crowded, edit rng).any(is_pause)
 }
 
-test "so is every decision with restarts at any moment, even in the middle of a job" (seed: u32) {
+test "decisions match the plain scheduler's with restarts at any moment, even in a job" (
+  seed: u32,
+) {
   var rng = random.new(seed)
   shape = each(Shape.all)
   tasks = each(Mix.all).marked(shape.tasks(edit rng), edit rng)

@@ -25,7 +25,7 @@ test "the report shows each pause, each late job and both policies' misses" {
     """
 }
 
-test "a run with nothing to show says so" {
+test "the report says so if a run has nothing to show" {
   expect compare([check], 80).report().contains("for 0 of 80 ticks):\nno job ran late\n")
 }
 
@@ -39,7 +39,7 @@ fn section(report: Str, heading: Str) -> List<Text> {
 const long_billing = Task { name: "billing", period: 100, cost: 30 }
 const fast_check = Task { name: "check", period: 10, cost: 2, deadline: 5, offset: 1 }
 
-test "checks that billing kept from starting are shown" {
+test "the report shows the checks that billing kept from starting" {
   report = compare([long_billing, fast_check], 30).report()
   expect section(report, "Always busy") == ["never started: check, 3 jobs, first due at 6"]
   expect section(report, "With lookahead") == [
@@ -84,7 +84,7 @@ test "jobs that never started come after the late ones, and don't change their p
     """
 }
 
-test "only the table shows that a task is critical" {
+test "only the report's table shows that a task is critical" {
   tasks = [
     Task { name: "check", period: 20, cost: 2, deadline: 6, critical: true },
     Task { name: "billing", period: 30, cost: 23 },
@@ -163,7 +163,7 @@ test "a task can keep its own job from starting" {
   ]
 }
 
-test "any number of jobs that never started are counted at once" {
+test "the report counts any number of jobs that never started at once" {
   hog = Task { name: "hog", period: max_ticks, cost: max_ticks, deadline: 1 }
   fast = Task { name: "fast", period: 1, cost: 1, offset: 1 }
   report = compare([hog, fast], max_ticks).report()
@@ -268,7 +268,7 @@ test "the report shows a job that ends after the clock's last tick" {
 }
 
 // This reads the report as a user would, and holds each section against the table.
-test "each miss that the table counts is shown exactly once" (seed: u32, end: u8) {
+test "each miss that the report's table counts is shown exactly once" (seed: u32, end: u8) {
   var rng = random.new(seed)
   tasks = each(Mix.all).marked(random_tasks(edit rng), edit rng)
   both = compare(tasks, end)

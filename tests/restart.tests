@@ -81,7 +81,7 @@ test "only the last restart counts" {
     == ["200..203 sleep", "203..204 lamp", "204..213 sleep", "213..214 lamp"]
 }
 
-test "the largest time and offset don't overflow" {
+test "the largest time and offset don't overflow a restart" {
   var scheduler = Scheduler([task("lamp", max_ticks, 1, offset: max_ticks)])
   scheduler.restart(max_ticks)
   expect scheduler.decide(max_ticks) == :sleep(1 << 61)

@@ -45,7 +45,7 @@ test "both runs match the plain scheduler's, with misses counted job by job" (se
   expect both.always_busy == plain_run(tasks, :always_busy, end)
 }
 
-test "so do both runs of many tasks" (seed: u32) {
+test "both runs match the plain scheduler's on many tasks" (seed: u32) {
   var rng = random.new(seed)
   tasks = each(Mix.all).marked(crowded_tasks(edit rng, rng.between(7, 40)), edit rng)
   both = compare(tasks, 200)
@@ -53,7 +53,7 @@ test "so do both runs of many tasks" (seed: u32) {
   expect both.always_busy == plain_run(tasks, :always_busy, 200)
 }
 
-test "so do both runs of tasks that have to fit between critical ones" (seed: u32) {
+test "both runs match the plain scheduler's on tasks that fit between critical ones" (seed: u32) {
   var rng = random.new(seed)
   tasks = if each(true, false) { gapped_tasks(edit rng) } else { held_tasks(edit rng) }
   both = compare(tasks, 300)

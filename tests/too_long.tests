@@ -18,7 +18,7 @@ test "a task isn't too long for its own room, which is never less than 0" {
     == [TooLong { task: 1, other: 0, room: 0 }]
 }
 
-test "each task is named once, with the first of those that leave the least room" {
+test "too_long names each task once, with the first of those that leave the least room" {
   tasks = [
     task("billing", 100, 30),
     task("current", 25, 3),
@@ -35,13 +35,13 @@ test "all tasks that leave no room are tied, however overloaded they are" {
   expect too_long(tasks).map(found => found.other) == [1, 0, 0]
 }
 
-test "the largest periods and costs don't overflow" {
+test "the largest periods and costs don't overflow a task's room" {
   expect too_long([task("hog", max_ticks, max_ticks, 1), task("fast", 1, 1)])
     == [TooLong { task: 0, other: 1, room: 0 }, TooLong { task: 1, other: 0, room: 0 }]
   expect too_long([task("rare", max_ticks, 1), task("hog", max_ticks, max_ticks / 2)]) == []
 }
 
-test "the answer matches a search of every pair" (seed: u32, shape: Shape) {
+test "too_long matches a search of every pair" (seed: u32, shape: Shape) {
   var rng = random.new(seed), expected = List<TooLong>()
   tasks = shape.tasks(edit rng)
   for index, long in tasks {
