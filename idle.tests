@@ -84,6 +84,19 @@ test "the costs of upcoming jobs add up, and the pause ends at the first of thei
   expect pause.protects.task == 2 and pause.until == 1 and pause.latest_safe_start == -2
 }
 
+test "a pause names the job that needs the processor soonest, and the more urgent in a tie" {
+  (meter_deadline, protected, latest_safe_start) = each((7, "check", -1), (6, "meter", -2))
+  tasks = [
+    task("billing", 100, 8),
+    task("check", 100, 2, 5, offset: 4),
+    task("meter", 100, 3, meter_deadline, offset: 5),
+  ]
+  var scheduler = Scheduler(tasks)
+  :pause(pause) = scheduler.decide(0) else panic("expected a pause")
+  expect pause.held.task == 0 and tasks[pause.protects.task].name == protected
+  expect pause.until == 4 and pause.latest_safe_start == latest_safe_start
+}
+
 test "there is no pause for a job that is less urgent, or only as urgent" {
   var scheduler =
     Scheduler([task("meter", 50, 5, deadline: each(9, 10), offset: 1), task("billing", 10, 8)])

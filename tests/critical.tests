@@ -1,7 +1,7 @@
-import idle { Job, Task, Time, max_ticks }
+import idle { Job, Scheduler, Task, Time, max_ticks }
 import random
 import ../simulation { compare }
-import ./controller { steps_of, timeline }
+import ./controller { follow, steps_of, timeline }
 import ./helpers { critical, misses, rank, task }
 import ./plain { nth_job }
 import ./samples { Mix, crowded_tasks, gapped_tasks, held_tasks, random_tasks }
@@ -55,6 +55,26 @@ const held: List<Task> = [critical("check", 20, 2, 5, offset: 10), critical("bil
 test "an ordinary job that is over by the next critical release fills the wait" {
   expect simulated(held + [task("log", 100, 10)], 27)
     == ["0..10 log", "10..12 check", "12..27 billing"]
+}
+
+test "two ordinary jobs may fill one wait, if the second is over by the critical release too" {
+  tasks = held + [task("upload", 100, 4, 50)]
+  expect simulated(tasks + [task("log", 100, 6)], 27)
+    == ["0..4 upload", "4..10 log", "10..12 check", "12..27 billing"]
+  expect simulated(tasks + [task("log", 100, 7)], 10)
+    == ["0..4 upload", "4..10 hold billing for check (-2)"]
+}
+
+test "a pause that holds a critical job ends at an ordinary release, and that job fills the wait" {
+  tasks = held + [task("lamp", 100, 2, offset: 4)]
+  var scheduler = Scheduler(tasks)
+  for now in [0, 3] {
+    expect timeline(follow(edit scheduler, now, 4), tasks)
+      == ["{now}..4 hold billing for check (-2)"]
+  }
+
+  expect timeline(follow(edit scheduler, 4, 10), tasks)
+    == ["4..6 lamp", "6..10 hold billing for check (-2)"]
 }
 
 test "the most urgent ordinary job that fits is the one that fills the wait" {

@@ -1,8 +1,8 @@
-// The misses that README.md warns of. They follow from rules that the owner has chosen, which
-// NOTES.md lists.
+// The misses that README.md warns of. They follow from rules that the owner has chosen.
 import idle { Pause, Scheduler, Task, too_long }
 import ../simulation { compare }
-import ./helpers { misses }
+import ./controller { steps_of, timeline }
+import ./helpers { critical, misses, task }
 
 // The lookahead plays the meter after the check, and so finds it late. In fact it fits in 10..20.
 test "a pause for a job that wasn't at risk can cause the only miss" {
@@ -89,4 +89,39 @@ test "the lookahead for an ordinary job doesn't see the critical work that will 
   beep = Task { name: "beep", period: 100, cost: 1, deadline: 3, offset: 2 }
   expect misses(compare([check, billing, beep], 100).lookahead) == [0, 0, 1]
   expect misses(compare([check, Task { ..billing, offset: 5 }, beep], 100).lookahead) == [0, 0, 0]
+}
+
+// The releases repeat every 100 ticks, but the first miss is at 262.
+test "a short simulation can hide lasting misses" {
+  tasks = [
+    task("billing", 50, 16, offset: 12),
+    task("meter", 50, 12, offset: 31),
+    task("check", 20, 2, 3, offset: 12),
+    task("log", 50, 9),
+  ]
+  expect too_long(tasks) == []
+  expect misses(compare(tasks, 200).lookahead) == [0, 0, 0, 0]
+
+  both = compare(tasks, 10_000)
+  expect misses(both.lookahead) == [195, 195, 97, 98]
+  expect misses(both.always_busy) == [0, 0, 300, 0]
+}
+
+// The poll's release at 79 brings the check's cut-off forward to 77, though neither is at risk.
+test "the cut-off can make an ordinary job late that the always-busy scheduler runs on time" {
+  tasks = [
+    critical("check", 20, 2, 13, offset: 17),
+    critical("poll", 50, 1, offset: 29),
+    task("meter", 50, 5, 8, offset: 23),
+  ]
+  expect too_long(tasks) == []
+
+  both = compare(tasks, 10_000)
+  pauses = steps_of(both.lookahead).filter(step => step.decision is :pause(_))
+  expect timeline(pauses[..1], tasks) == ["73..77 hold meter for check (72)"]
+  expect misses(both.lookahead) == [0, 0, 100] and both.lookahead.score.tallies[2].due == 200
+  expect misses(both.always_busy) == [0, 0, 0]
+
+  unmarked = compare(tasks.map(marked => Task { ..marked, critical: false }), 10_000)
+  expect misses(unmarked.lookahead) == [0, 0, 0]
 }

@@ -1,6 +1,7 @@
 import idle { Job, Task, max_ticks, too_long }
 import random
 import ../simulation { Run, compare }
+import ./helpers { critical, task }
 import ./plain { nth_job }
 import ./samples { Mix, random_tasks }
 
@@ -107,6 +108,19 @@ test "only the report's table shows that a task is critical" {
     Too long for any gap:
     billing costs 23, but at most 22 fits between two jobs of check
 
+    """
+}
+
+test "the report shows a wait that a job partly fills as two pauses" {
+  tasks = [
+    critical("check", 20, 2, 5, offset: 10),
+    critical("billing", 100, 15),
+    task("lamp", 100, 2, offset: 4),
+  ]
+  expect compare(tasks, 20).report().split_text("\n\n").first() == """
+    With lookahead (2 pauses, for 8 of 20 ticks):
+     0..4  pause  billing waits to protect check (released 10, due 15)
+    6..10  pause  billing waits to protect check (released 10, due 15)
     """
 }
 

@@ -1,6 +1,6 @@
 import idle { Job, Pause, Scheduler, Task, max_ticks }
 import sim
-import ./controller { follow, timeline }
+import ./controller { Step, follow, timeline }
 import ./helpers { task }
 
 const check = Task { name: "check", period: 20, cost: 2, deadline: 6, critical: true }
@@ -79,6 +79,27 @@ test "only the last restart counts" {
   scheduler.restart(200)
   expect timeline(follow(edit scheduler, 200, 214), tasks)
     == ["200..203 sleep", "203..204 lamp", "204..213 sleep", "213..214 lamp"]
+}
+
+test "a scheduler that's made late works through every release since 0, or since its restart" {
+  lamp = task("lamp", 10, 1, offset: 3)
+  var unrestarted = Scheduler([lamp]), on_time = Scheduler([lamp]), behind = Scheduler([lamp])
+  expect releases(follow(edit unrestarted, 35, 39)) == [3, 13, 23, 33]
+  expect unrestarted.decide(39) == :sleep(43)
+
+  on_time.restart(35)
+  expect on_time.decide(35) == :sleep(38)
+
+  behind.restart(20)
+  expect releases(follow(edit behind, 35, 37)) == [23, 33]
+  expect behind.decide(37) == :sleep(43)
+}
+
+fn releases(steps: [Step]) -> List<Int> {
+  steps.map(step => {
+    :run(job) = step.decision else panic("expected a job")
+    Int(job.release)
+  })
 }
 
 test "the largest time and offset don't overflow a restart" {
