@@ -168,7 +168,7 @@ Pausing doesn't guarantee that every deadline is met, so simulate your own tasks
 ## What's proved
 **The scheduler.** These hold for every set of tasks and every call of `decide`, even if the clock
 goes back. They speak only of each task's *next job*, the first that hasn't started. That job is
-*upcoming* until its release, and then *ready*. The claims' terms are in rules.stet.
+*upcoming* until its release, and then *ready*. The claims' terms are in rules.stet and restart_rules.stet.
 - Once a job has started, no other starts until `finish`, even after a restart. Until then, no call but
   `restart` changes the scheduler.
 - Every pause names an upcoming job that is more urgent than the held one, and ends by its release.

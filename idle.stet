@@ -7,8 +7,11 @@
 
 pub module
 
+import ./lemmas
 import ./lookahead { Lookahead }
+import ./restart_rules
 import ./rules
+import ./warning_rules
 
 // With this limit, a deadline plus a cost fits in an Int. It's 36 years of nanoseconds.
 pub const max_ticks = 1 << 60
@@ -112,7 +115,7 @@ pub type Scheduler {
   claim rules.is_in_order(@order[..@critical_count])
   claim rules.is_in_order(@order[@critical_count..])
   claim every job in @order { 1 <= job.deadline - job.release <= max_ticks }
-  claim rules.is_first_order(@first_order, @critical_count, @marks)
+  claim restart_rules.is_first_order(@first_order, @critical_count, @marks)
   // A pause that is kept is the one that the rules call for at its start.
   claim if @paused is some(kept) {
     @running is none and rules.is_right_pause(kept.pause, @queue(), kept.start)
@@ -219,7 +222,7 @@ pub inline fn Scheduler.decide(edit self, now: Time) -> Decision {
       if other.release > now { not rules.shuts_out(job, now, other, queue) }
     }
   } by {
-    if result is :run(job) { rules.shuts_out_none(job, queue, now) }
+    if result is :run(job) { lemmas.shuts_out_none(job, queue, now) }
   }
 
   // A job that goes ahead of a more urgent ready one is over by the next critical release.
@@ -241,7 +244,7 @@ pub inline fn Scheduler.decide(edit self, now: Time) -> Decision {
   @paused = none
   decision = @decide_afresh(now)
   if decision is :pause(pause) {
-    proof rules.pause_ends_in_time(pause, queue, now)
+    proof lemmas.pause_ends_in_time(pause, queue, now)
     @paused = Paused { start: now, pause }
   }
 
@@ -268,11 +271,11 @@ inline fn Scheduler.decide_afresh(edit self, now: Time) -> Decision {
   for at in 0..@critical_count {
     invariant critical.now == now and critical.jobs == @order[..at]
     invariant critical.names_tightest_in(@order)
-    invariant rules.are_first_two(@order[..at], next, second_release)
+    invariant lemmas.are_first_two(@order[..at], next, second_release)
 
     job = @order[at]
     if job.release <= now {
-      proof rules.passed_are_more_urgent(queue.critical, at, now)
+      proof lemmas.passed_are_more_urgent(queue.critical, at, now)
       proof filter_all(@order[..at], other => other.release > now)
       decision = @start_or_hold(at, critical, now)
       return if decision is :pause(pause) { @fill_or_pause(pause, now) } else { decision }
@@ -310,7 +313,7 @@ inline fn Scheduler.decide_afresh(edit self, now: Time) -> Decision {
     if job.release > now {
       ordinary.add(job, at)
     } else if now + job.cost <= ends_by {
-      proof rules.passed_are_more_urgent(queue.ordinary, at - @critical_count, now)
+      proof lemmas.passed_are_more_urgent(queue.ordinary, at - @critical_count, now)
       prove queue.ordinary[..at - @critical_count] == @order[@critical_count..at]
       prove rules.fits(job, queue, now)
       return @start_or_hold(at, ordinary, now, critical.next_release)
@@ -351,7 +354,7 @@ inline fn Scheduler.start_or_hold(
     == if rules.has_ready(@queue().critical, now) {
       no_limit
     } else {
-      rules.first_release(@queue().critical)
+      lemmas.first_release(@queue().critical)
     }
 
   claim match result {
@@ -371,10 +374,10 @@ inline fn Scheduler.start_or_hold(
   }
 
   held = @order[at]
-  proof rules.safe_starts_are(lookahead.jobs, now, held)
+  proof lemmas.safe_starts_are(lookahead.jobs, now, held)
   latest_safe_start = lookahead.needed_by - held.cost
   if now <= latest_safe_start { return :run(@start(at)) }
-  proof rules.tightest_is_harmed(lookahead.jobs, now, @order[lookahead.tightest], now + held.cost)
+  proof lemmas.tightest_is_harmed(lookahead.jobs, now, @order[lookahead.tightest], now + held.cost)
   until = min(lookahead.next_release, pause_ends_by)
   :pause(Pause { held, latest_safe_start, protects: @order[lookahead.tightest], until })
 }
@@ -398,7 +401,7 @@ fn Scheduler.fill_or_pause(edit self, pause: Pause, now: Time) -> Decision {
 
   var ends_by = no_limit
   for at, job in @order[..@critical_count] {
-    invariant ends_by == rules.first_release(rules.upcoming(@order[..at], now))
+    invariant ends_by == lemmas.first_release(rules.upcoming(@order[..at], now))
 
     if job.release > now { ends_by = min(ends_by, job.release) }
   }
@@ -423,10 +426,10 @@ fn Scheduler.fill_or_pause(edit self, pause: Pause, now: Time) -> Decision {
     if job.release > now {
       ordinary.add(job, at)
     } else if not has_tried and now + job.cost <= ends_by {
-      proof rules.passed_are_more_urgent(queue.ordinary, at - @critical_count, now)
+      proof lemmas.passed_are_more_urgent(queue.ordinary, at - @critical_count, now)
       prove rules.is_filler(job, queue, now)
       prove ordinary.jobs == rules.lookahead_for(job, queue, now)
-      proof rules.safe_starts_are(ordinary.jobs, now, job)
+      proof lemmas.safe_starts_are(ordinary.jobs, now, job)
       if now + job.cost <= ordinary.needed_by { return :run(@start(at)) }
       has_tried = true
     }
@@ -457,7 +460,7 @@ internal fn Scheduler.decide_always_busy(edit self, now: Time) -> Decision {
   if @running is some(job) { return :busy(job) }
   var next_release = no_limit
   for at in 0..@order.size {
-    invariant now < next_release == rules.first_release(@order[..at])
+    invariant now < next_release == lemmas.first_release(@order[..at])
 
     release = @order[at].release
     if release <= now { return :run(@start(at)) }
@@ -483,7 +486,7 @@ pub fn Scheduler.restart(edit self, time: Time) {
   claim never panics
   claim never allocates
   claim terminates
-  claim rules.are_moved(@first_order, @order, time)
+  claim restart_rules.are_moved(@first_order, @order, time)
   claim identical(self, Scheduler { ..old self, order: @order, paused: none })
 
   @paused = none
@@ -568,11 +571,11 @@ pub fn too_long(tasks: [Task]) -> List<TooLong> {
   claim never panics
   claim terminates
   claim every index in 0..tasks.size {
-    result.any(found => found.task == index) == rules.is_too_long(index, tasks)
+    result.any(found => found.task == index) == warning_rules.is_too_long(index, tasks)
   }
 
   claim every k in 1..result.size { result[k - 1].task < result[k].task }
-  claim every found in result { rules.is_right_warning(found, tasks) }
+  claim every found in result { warning_rules.is_right_warning(found, tasks) }
 
   // A task isn't held to its own room, so the tightest one is held to the runner-up's.
   tightest = least_room(tasks, except: none) else return []
@@ -581,7 +584,7 @@ pub fn too_long(tasks: [Task]) -> List<TooLong> {
   var found = List<TooLong>()
   for index, task in tasks {
     invariant every warning in found {
-      warning.task < index and rules.is_right_warning(warning, tasks)
+      warning.task < index and warning_rules.is_right_warning(warning, tasks)
     }
 
     other = if index == tightest { runner_up } else { tightest }
@@ -594,7 +597,7 @@ pub fn too_long(tasks: [Task]) -> List<TooLong> {
 
 // The position of the first task that leaves the least room.
 fn least_room(tasks: [Task], except: Size?) -> Size? {
-  claim rules.is_least_room(result, tasks, except)
+  claim warning_rules.is_least_room(result, tasks, except)
 
   var least: Size? = none
   for index, task in tasks {

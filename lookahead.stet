@@ -1,6 +1,7 @@
 // Plays upcoming jobs out in order of urgency, each waiting for its release, to find the time by
 // which they need the processor. It keeps only running totals.
 import ./idle { Job, Time, last_deadline, no_limit }
+import ./lemmas
 import ./rules
 
 const past_every_deadline = last_deadline + 1
@@ -19,14 +20,14 @@ internal type Lookahead {
   internal readonly jobs: ProofOnly<List<Job>> = proof_only([]),
 }
   claim every job in @jobs { @now < job.release }
-  claim @next_release == rules.first_release(@jobs)
-  claim @work == min(rules.total_cost(@jobs), past_every_deadline)
+  claim @next_release == lemmas.first_release(@jobs)
+  claim @work == min(lemmas.total_cost(@jobs), past_every_deadline)
   claim @end == min(rules.finish_time(@jobs, @now), past_every_deadline)
-  claim rules.total_cost(@jobs) <= rules.finish_time(@jobs, @now)
-  claim @needed_by == rules.soonest_need(@jobs, @now)
+  claim lemmas.total_cost(@jobs) <= rules.finish_time(@jobs, @now)
+  claim @needed_by == lemmas.soonest_need(@jobs, @now)
 
 internal spec fn Lookahead.names_tightest_in(self, order: [Job]) -> Bool {
-  @jobs.is_empty() or (@tightest < order.size and rules.tightest(@jobs, @now) == order[@tightest])
+  @jobs.is_empty() or (@tightest < order.size and lemmas.tightest(@jobs, @now) == order[@tightest])
 }
 
 internal fn Lookahead.new(now: Time) -> Lookahead { Lookahead { end: now, now: proof_only(now) } }
@@ -49,7 +50,7 @@ internal inline fn Lookahead.add(edit self, job: Job, at: Size) {
   // urgent job, so none of that work may be delayed at all.
   start_by = if @end <= job.deadline { job.deadline - @work } else { @next_release }
 
-  // This ties the running totals to the time that the lemmas in rules.stet are about.
-  prove start_by == rules.needed_by(@jobs, @now)
+  // This ties the running totals to the time that lemmas.stet is about.
+  prove start_by == lemmas.needed_by(@jobs, @now)
   if start_by < @needed_by { (@needed_by, @tightest) = (start_by, at) }
 }

@@ -1,6 +1,7 @@
 // Claims that don't belong on the functions that they're about.
 import ./idle { Decision, NoTasks, Scheduler, Task, Time, TooLong, too_long }
 import ./isolation
+import ./restart_rules
 import ./rules
 import ./run_rules
 import ./simulation { Event, Policy, Score }
@@ -22,10 +23,10 @@ pub type Call = decide(Time) | finish | restart(Time)
 pub fn decide_after(tasks: [Task], calls: [Call], now: Time) -> Decision fails NoTasks {
   spec time = last_restart(calls)
   claim fails == tasks.is_empty()
-  claim if succeeds and result is :run(job) { rules.is_on_timetable(job, tasks, time) }
+  claim if succeeds and result is :run(job) { restart_rules.is_on_timetable(job, tasks, time) }
   claim if succeeds and result is :pause(pause) {
-    rules.is_on_timetable(pause.held, tasks, time)
-      and rules.is_on_timetable(pause.protects, tasks, time)
+    restart_rules.is_on_timetable(pause.held, tasks, time)
+      and restart_rules.is_on_timetable(pause.protects, tasks, time)
   }
 
   var scheduler = Scheduler(tasks)
@@ -33,7 +34,7 @@ pub fn decide_after(tasks: [Task], calls: [Call], now: Time) -> Decision fails N
     invariant scheduler.periods == tasks.map(task => task.period)
     invariant every job in scheduler.first_order { rules.is_first_job(job, tasks[job.task]) }
     invariant every job in scheduler.order {
-      rules.is_on_timetable(job, tasks, last_restart(calls[..at]))
+      restart_rules.is_on_timetable(job, tasks, last_restart(calls[..at]))
     }
 
     match call {
