@@ -145,7 +145,7 @@ internal spec fn Scheduler.queue(self) -> rules.Queue {
 spec fn Scheduler.has_started(self, job: Job, before: Scheduler) -> Bool {
   identical(self, Scheduler { ..before, order: @order, running: job })
     and @periods.get(job.task) is some(period)
-    and rules.moves_on(before.order, @order, job, period)
+    and rules.is_order_after_start(before.order, @order, job, period)
 }
 
 // This is the scheduler's only call that allocates.
@@ -211,12 +211,12 @@ pub inline fn Scheduler.decide(edit self, now: Time) -> Decision {
   // Jobs start in turn, and none is early, repeated or skipped.
   claim @periods == old @periods and @marks == old @marks
   claim if result is :run(job) {
-    job.release <= now and rules.moves_on(old @order, @order, job, @periods[job.task])
+    job.release <= now and rules.is_order_after_start(old @order, @order, job, @periods[job.task])
   }
 
   // Only the candidate or the filler starts, and never if the lookahead shows that it would make a
   // more urgent job late.
-  claim if result is :run(job) { rules.may_start(job, queue, now) }
+  claim if result is :run(job) { rules.is_right_start(job, queue, now) }
   claim if result is :run(job) {
     every other in old @order {
       if other.release > now { not rules.shuts_out(job, now, other, queue) }
@@ -228,7 +228,8 @@ pub inline fn Scheduler.decide(edit self, now: Time) -> Decision {
   // A job that goes ahead of a more urgent ready one is over by the next critical release.
   claim if result is :run(job) {
     rules.is_most_urgent_ready(job, rules.contenders(queue, now), now)
-      or (queue.critical.any(other => other.release > now) and rules.fits_in_wait(job, queue, now))
+      or (queue.critical.any(other => other.release > now)
+        and rules.is_over_by_critical_release(job, queue, now))
   }
 
   // This holds for the time that was asked for, even if the pause began earlier.
@@ -257,7 +258,7 @@ inline fn Scheduler.decide_afresh(edit self, now: Time) -> Decision {
 
   proved require @running is none, @paused is none
   claim match result {
-    :run(job) => rules.may_start(job, queue, now) and @has_started(job, old self)
+    :run(job) => rules.is_right_start(job, queue, now) and @has_started(job, old self)
     :pause(pause) => identical(self, old self)
       and (rules.is_lookahead_pause(pause, queue, now) or rules.is_cut_off_pause(pause, queue, now))
     :sleep(until) =>
@@ -300,7 +301,7 @@ inline fn Scheduler.decide_afresh(edit self, now: Time) -> Decision {
   for at in @critical_count..@order.size {
     invariant ordinary.jobs == rules.upcoming(@order[@critical_count..at], now)
     invariant ordinary.names_tightest_in(@order)
-    invariant every k in @critical_count..at { not rules.fits(@order[k], queue, now) }
+    invariant every k in @critical_count..at { not rules.cut_off_allows(@order[k], queue, now) }
     invariant if held is some(first) {
       @critical_count <= first < at
         and rules.is_most_urgent_ready(@order[first], queue.ordinary, now)
@@ -315,7 +316,7 @@ inline fn Scheduler.decide_afresh(edit self, now: Time) -> Decision {
     } else if now + job.cost <= ends_by {
       proof lemmas.passed_are_more_urgent(queue.ordinary, at - @critical_count, now)
       prove queue.ordinary[..at - @critical_count] == @order[@critical_count..at]
-      prove rules.fits(job, queue, now)
+      prove rules.cut_off_allows(job, queue, now)
       return @start_or_hold(at, ordinary, now, critical.next_release)
     } else if held is none {
       (held, ends_by) = (at, critical.next_release)
@@ -359,7 +360,7 @@ inline fn Scheduler.start_or_hold(
 
   claim match result {
     :run(job) =>
-      job == candidate and rules.is_allowed(job, queue, now) and @has_started(job, old self)
+      job == candidate and rules.lookahead_allows(job, queue, now) and @has_started(job, old self)
     :pause(pause) => identical(self, old self)
       and rules.holds_candidate(pause, queue, now)
       and rules.is_next_release(
@@ -391,7 +392,7 @@ fn Scheduler.fill_or_pause(edit self, pause: Pause, now: Time) -> Decision {
   proved require rules.holds_candidate(pause, @queue(), now)
   proved require rules.is_next_release(pause.until, rules.lookahead_for(pause.held, @queue(), now))
   claim match result {
-    :run(job) => rules.may_start(job, queue, now) and @has_started(job, old self)
+    :run(job) => rules.is_right_start(job, queue, now) and @has_started(job, old self)
     :pause(cut) => identical(self, old self) and rules.is_lookahead_pause(cut, queue, now)
     else => false
   }
@@ -408,7 +409,8 @@ fn Scheduler.fill_or_pause(edit self, pause: Pause, now: Time) -> Decision {
 
   // This ties `ends_by` to the rule that the claims use.
   prove every job: Job {
-    rules.fits_in_wait(job, queue, now) == (job.release <= now and now + job.cost <= ends_by)
+    rules.is_over_by_critical_release(job, queue, now)
+      == (job.release <= now and now + job.cost <= ends_by)
   }
 
   var ordinary = Lookahead(now), has_tried = false
@@ -416,10 +418,12 @@ fn Scheduler.fill_or_pause(edit self, pause: Pause, now: Time) -> Decision {
     invariant ordinary.jobs == rules.upcoming(@order[@critical_count..at], now)
     invariant if has_tried {
       any k in @critical_count..at {
-        rules.is_filler(@order[k], queue, now) and not rules.is_allowed(@order[k], queue, now)
+        rules.is_filler(@order[k], queue, now) and not rules.lookahead_allows(@order[k], queue, now)
       }
     } else {
-      every k in @critical_count..at { not rules.fits_in_wait(@order[k], queue, now) }
+      every k in @critical_count..at {
+        not rules.is_over_by_critical_release(@order[k], queue, now)
+      }
     }
 
     job = @order[at]
@@ -486,7 +490,7 @@ pub fn Scheduler.restart(edit self, time: Time) {
   claim never panics
   claim never allocates
   claim terminates
-  claim restart_rules.are_moved(@first_order, @order, time)
+  claim restart_rules.is_order_after_restart(@first_order, @order, time)
   claim identical(self, Scheduler { ..old self, order: @order, paused: none })
 
   @paused = none

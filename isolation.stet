@@ -155,7 +155,7 @@ proof fn allowed_alike(
   spec lone_ahead = rules.lookahead_for(one, lone_queue, now)
   spec ahead = rules.lookahead_for(job, queue, now)
   claim are_twins(lone_ahead, ahead, places)
-  claim rules.is_allowed(one, lone_queue, now) == rules.is_allowed(job, queue, now)
+  claim rules.lookahead_allows(one, lone_queue, now) == rules.lookahead_allows(job, queue, now)
 
   lookaheads_are_twins(lone_queue.critical, queue.critical, places, now, job.deadline)
   prove every k in 0..ahead.size {
@@ -176,7 +176,8 @@ spec fn are_alike(lone_queue: Queue, queue: Queue, places: [Int]) -> Bool {
 
 // Asked at the same time, the other scheduler starts the job that the one alone does.
 proof fn start_alike(one: Job, event: Event, lone_queue: Queue, queue: Queue, places: [Int]) {
-  require are_alike(lone_queue, queue, places), rules.may_start(one, lone_queue, start_of(event))
+  require are_alike(lone_queue, queue, places),
+    rules.is_right_start(one, lone_queue, start_of(event))
   require run_rules.is_decided_by(event, :lookahead, queue)
   claim event is :ran(_, job) and is_twin(one, job, places)
 
@@ -184,7 +185,7 @@ proof fn start_alike(one: Job, event: Event, lone_queue: Queue, queue: Queue, pl
   prove rules.has_ready(queue.critical, now)
   prove every job in queue.critical {
     if rules.is_most_urgent_ready(job, queue.critical, now) {
-      is_twin(one, job, places) and rules.is_allowed(job, queue, now)
+      is_twin(one, job, places) and rules.lookahead_allows(job, queue, now)
     }
   } by {
     allowed_alike(one, job, lone_queue, queue, places, now)
@@ -196,7 +197,7 @@ proof fn stays_held(pause: Pause, queue: Queue, start: Int, now: Int) {
   require queue.ordinary.is_empty(), rules.is_right_pause(pause, queue, start)
   require start <= now < pause.until
   claim rules.is_most_urgent_ready(pause.held, queue.critical, now)
-  claim not rules.is_allowed(pause.held, queue, now)
+  claim not rules.lookahead_allows(pause.held, queue, now)
   claim rules.is_next_release(pause.until, rules.lookahead_for(pause.held, queue, now))
 
   prove rules.is_lookahead_pause(pause, queue, start)
@@ -224,7 +225,7 @@ proof fn wait_alike(one: Event, event: Event, lone_queue: Queue, queue: Queue, p
   prove any job in queue.critical { job.release == pause.until }
   prove every job in queue.critical {
     if rules.is_most_urgent_ready(job, queue.critical, now) {
-      not rules.is_allowed(job, queue, now)
+      not rules.lookahead_allows(job, queue, now)
         and rules.is_next_release(pause.until, rules.lookahead_for(job, queue, now))
     }
   } by {

@@ -136,7 +136,7 @@ pub spec fn has_no_job_twice(queue: Queue) -> Bool {
 }
 
 pub proof fn shuts_out_none(job: Job, queue: Queue, now: Int) {
-  require has_no_job_twice(queue), rules.may_start(job, queue, now)
+  require has_no_job_twice(queue), rules.is_right_start(job, queue, now)
   claim every other in queue.critical + queue.ordinary {
     if other.release > now { not rules.shuts_out(job, now, other, queue) }
   }

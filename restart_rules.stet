@@ -4,7 +4,7 @@ import ./idle { Job, Task, max_ticks }
 import ./rules
 
 // These are the same jobs in the same order, with every time later by `ticks`.
-pub spec fn are_moved(before: [Job], after: [Job], ticks: Int) -> Bool {
+pub spec fn is_order_after_restart(before: [Job], after: [Job], ticks: Int) -> Bool {
   after.size == before.size and every at, job in after {
     job.task == before[at].task
       and job.release == before[at].release + ticks

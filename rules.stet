@@ -2,6 +2,8 @@
 // none of the code that it judges.
 import ./idle { Job, Pause, Span, Task }
 
+// ---- The order ----
+
 // Each task's first job that hasn't started, by kind and then by urgency, and each task's period.
 pub spec data Queue { critical: List<Job>, ordinary: List<Job>, periods: List<Span> }
 
@@ -9,6 +11,11 @@ pub spec data Queue { critical: List<Job>, ordinary: List<Job>, periods: List<Sp
 pub spec fn is_ahead_of(a: Job, b: Job) -> Bool {
   if a.deadline != b.deadline { return a.deadline < b.deadline }
   if a.release != b.release { a.release < b.release } else { a.task < b.task }
+}
+
+pub spec fn is_more_urgent(a: Job, b: Job, queue: Queue) -> Bool {
+  is_critical = queue.critical.has(a)
+  if is_critical == queue.critical.has(b) { a.deadline < b.deadline } else { is_critical }
 }
 
 pub spec fn is_in_order(jobs: [Job]) -> Bool {
@@ -30,25 +37,79 @@ pub spec fn is_first_job(job: Job, task: Task) -> Bool {
     and job.deadline == job.release + (task.deadline else task.period)
 }
 
+// The started job's task has moved on by one period, and every other task is where it was.
+pub spec fn is_order_after_start(before: [Job], after: [Job], started: Job, period: Int) -> Bool {
+  after.size == before.size and every job in after {
+    if job.task == started.task {
+      job.release == started.release + period
+        and job.deadline == started.deadline + period
+        and job.cost == started.cost
+    } else {
+      before.has(job)
+    }
+  }
+}
+
+// ---- Ready and upcoming jobs ----
+
+pub spec fn has_ready(jobs: [Job], now: Int) -> Bool { jobs.any(job => job.release <= now) }
+
+pub spec fn upcoming(jobs: [Job], now: Int) -> [Job] { jobs.filter(job => job.release > now) }
+
 pub spec fn is_most_urgent_ready(job: Job, jobs: [Job], now: Int) -> Bool {
   jobs.has(job) and job.release <= now and every other in jobs {
     if other.release <= now { not is_ahead_of(other, job) }
   }
 }
 
-pub spec fn has_ready(jobs: [Job], now: Int) -> Bool { jobs.any(job => job.release <= now) }
-
-pub spec fn upcoming(jobs: [Job], now: Int) -> [Job] { jobs.filter(job => job.release > now) }
-
 // While a critical job is ready, the candidate is chosen as if the critical tasks were alone.
 pub spec fn contenders(queue: Queue, now: Int) -> [Job] {
   if has_ready(queue.critical, now) { queue.critical } else { queue.ordinary }
 }
 
-pub spec fn is_more_urgent(a: Job, b: Job, queue: Queue) -> Bool {
-  is_critical = queue.critical.has(a)
-  if is_critical == queue.critical.has(b) { a.deadline < b.deadline } else { is_critical }
+pub spec fn is_by_every_release(time: Int, jobs: [Job]) -> Bool {
+  every job in jobs { time <= job.release }
 }
+
+pub spec fn is_next_release(time: Int, jobs: [Job]) -> Bool {
+  jobs.any(job => job.release == time) and every job in jobs { time <= job.release }
+}
+
+// ---- The lookahead ----
+
+// The upcoming jobs of a ready one's own kind that are more urgent than it.
+pub spec fn lookahead_for(ready: Job, queue: Queue, now: Int) -> [Job] {
+  kind = if queue.critical.has(ready) { queue.critical } else { queue.ordinary }
+  kind.filter(job => job.release > now and job.deadline < ready.deadline)
+}
+
+// When the last of these jobs ends, if the processor is free from `free_at` and they run one after
+// another, each waiting for its release.
+pub spec fn finish_time(jobs: [Job], free_at: Int) -> Int {
+  claim result >= free_at
+
+  last = jobs.last() else return free_at
+  max(finish_time(jobs[..jobs.size - 1], free_at), last.release) + last.cost
+}
+
+// If the processor is taken until `free_at`, either the last of these jobs is still on time, or
+// none of them has had to wait.
+pub spec fn is_unharmed(jobs: [Job], free_at: Int) -> Bool {
+  last = jobs.last() else return true
+  finish_time(jobs, free_at) <= last.deadline or every job in jobs { free_at <= job.release }
+}
+
+// Starting `job` at `start` harms none of the jobs in its lookahead.
+pub spec fn is_safe_start(lookahead: [Job], job: Job, start: Int) -> Bool {
+  every k in 0..lookahead.size { is_unharmed(lookahead[..k + 1], start + job.cost) }
+}
+
+// Starting this job now harms none of the more urgent upcoming ones of its kind.
+pub spec fn lookahead_allows(job: Job, queue: Queue, now: Int) -> Bool {
+  is_safe_start(lookahead_for(job, queue, now), job, now)
+}
+
+// ---- The cut-off ----
 
 pub spec fn is_next_critical(job: Job, queue: Queue) -> Bool {
   queue.critical.has(job) and every other in queue.critical {
@@ -72,96 +133,59 @@ pub spec fn is_by_cut_off(time: Int, queue: Queue) -> Bool {
   every job in queue.critical { time <= job.release or can_wait_until(time, job, queue) }
 }
 
-pub spec fn is_by_every_release(time: Int, jobs: [Job]) -> Bool {
-  every job in jobs { time <= job.release }
-}
-
-// This ordinary job is ready, and would end soon enough for the critical ones.
-pub spec fn fits(job: Job, queue: Queue, now: Int) -> Bool {
-  if is_most_urgent_ready(job, queue.ordinary, now) { return is_by_cut_off(now + job.cost, queue) }
-  job.release <= now and is_by_every_release(now + job.cost, queue.critical)
-}
-
-// The job that starts now, if the lookahead allows it.
-pub spec fn is_candidate(job: Job, queue: Queue, now: Int) -> Bool {
-  if has_ready(queue.critical, now) { return is_most_urgent_ready(job, queue.critical, now) }
-  queue.ordinary.has(job) and fits(job, queue, now) and every other in queue.ordinary {
-    if is_ahead_of(other, job) { not fits(other, queue, now) }
-  }
-}
-
-// The upcoming jobs of a ready one's own kind that are more urgent than it.
-pub spec fn lookahead_for(ready: Job, queue: Queue, now: Int) -> [Job] {
-  kind = if queue.critical.has(ready) { queue.critical } else { queue.ordinary }
-  kind.filter(job => job.release > now and job.deadline < ready.deadline)
-}
-
-pub spec fn is_allowed(job: Job, queue: Queue, now: Int) -> Bool {
-  is_safe_start(lookahead_for(job, queue, now), job, now)
-}
-
-pub spec fn is_critical_held(queue: Queue, now: Int) -> Bool {
-  any job in queue.critical {
-    is_most_urgent_ready(job, queue.critical, now) and not is_allowed(job, queue, now)
-  }
-}
-
 // This job is ready, and would be over by the release of every upcoming critical job.
-pub spec fn fits_in_wait(job: Job, queue: Queue, now: Int) -> Bool {
+pub spec fn is_over_by_critical_release(job: Job, queue: Queue, now: Int) -> Bool {
   job.release <= now
     and every other in queue.critical { other.release <= now or now + job.cost <= other.release }
 }
 
-// The one ordinary job that may start while a critical one is held, if its own lookahead allows it.
-pub spec fn is_filler(job: Job, queue: Queue, now: Int) -> Bool {
-  queue.ordinary.has(job) and fits_in_wait(job, queue, now) and every other in queue.ordinary {
-    if is_ahead_of(other, job) { not fits_in_wait(other, queue, now) }
+// With no critical job ready, this ordinary one is ready and would end soon enough for them. The
+// most urgent has until the cut-off, and any other only until the next critical release.
+pub spec fn cut_off_allows(job: Job, queue: Queue, now: Int) -> Bool {
+  if is_most_urgent_ready(job, queue.ordinary, now) { return is_by_cut_off(now + job.cost, queue) }
+  job.release <= now and is_by_every_release(now + job.cost, queue.critical)
+}
+
+// ---- Starts ----
+
+// The job that starts now, if the lookahead allows it.
+pub spec fn is_candidate(job: Job, queue: Queue, now: Int) -> Bool {
+  if has_ready(queue.critical, now) { return is_most_urgent_ready(job, queue.critical, now) }
+  queue.ordinary.has(job) and cut_off_allows(job, queue, now) and every other in queue.ordinary {
+    if is_ahead_of(other, job) { not cut_off_allows(other, queue, now) }
   }
 }
 
-pub spec fn may_start(job: Job, queue: Queue, now: Int) -> Bool {
-  is_allowed(job, queue, now)
+pub spec fn is_critical_held(queue: Queue, now: Int) -> Bool {
+  any job in queue.critical {
+    is_most_urgent_ready(job, queue.critical, now) and not lookahead_allows(job, queue, now)
+  }
+}
+
+// The one ordinary job that may start while a critical one is held, if its own lookahead allows it.
+pub spec fn is_filler(job: Job, queue: Queue, now: Int) -> Bool {
+  queue.ordinary.has(job)
+    and is_over_by_critical_release(job, queue, now)
+    and every other in queue.ordinary {
+      if is_ahead_of(other, job) { not is_over_by_critical_release(other, queue, now) }
+    }
+}
+
+// This is all that a start has to meet.
+pub spec fn is_right_start(job: Job, queue: Queue, now: Int) -> Bool {
+  lookahead_allows(job, queue, now)
     and (is_candidate(job, queue, now)
       or (is_critical_held(queue, now) and is_filler(job, queue, now)))
 }
 
-pub spec fn is_next_release(time: Int, jobs: [Job]) -> Bool {
-  jobs.any(job => job.release == time) and every job in jobs { time <= job.release }
+// `other` is more urgent, has to wait for `job`, and is then late even if it goes next. This
+// doesn't depend on how the lookahead works.
+pub spec fn shuts_out(job: Job, start: Int, other: Job, queue: Queue) -> Bool {
+  end = start + job.cost
+  is_more_urgent(other, job, queue) and other.release < end and end + other.cost > other.deadline
 }
 
-// The started job's task has moved on by one period, and every other task is where it was.
-pub spec fn moves_on(before: [Job], after: [Job], started: Job, period: Int) -> Bool {
-  after.size == before.size and every job in after {
-    if job.task == started.task {
-      job.release == started.release + period
-        and job.deadline == started.deadline + period
-        and job.cost == started.cost
-    } else {
-      before.has(job)
-    }
-  }
-}
-
-// When the last of these jobs ends, if the processor is free from `free_at` and they run one after
-// another, each waiting for its release.
-pub spec fn finish_time(jobs: [Job], free_at: Int) -> Int {
-  claim result >= free_at
-
-  last = jobs.last() else return free_at
-  max(finish_time(jobs[..jobs.size - 1], free_at), last.release) + last.cost
-}
-
-// If the processor is taken until `free_at`, either the last of these jobs is still on time, or
-// none of them has had to wait.
-pub spec fn is_unharmed(jobs: [Job], free_at: Int) -> Bool {
-  last = jobs.last() else return true
-  finish_time(jobs, free_at) <= last.deadline or every job in jobs { free_at <= job.release }
-}
-
-// Starting `job` at `start` harms none of the jobs in its lookahead.
-pub spec fn is_safe_start(lookahead: [Job], job: Job, start: Int) -> Bool {
-  every k in 0..lookahead.size { is_unharmed(lookahead[..k + 1], start + job.cost) }
-}
+// ---- Pauses ----
 
 // Of the jobs that are harmed if the processor is taken until `free_at`, `job` is the most urgent.
 pub spec fn is_first_harmed(job: Job, order: [Job], free_at: Int) -> Bool {
@@ -201,17 +225,17 @@ pub spec fn is_lookahead_pause(pause: Pause, queue: Queue, now: Int) -> Bool {
     and if has_ready(queue.critical, now) {
       is_next_release(pause.until, lookahead + upcoming(queue.ordinary, now))
         and every job in queue.ordinary {
-          if is_filler(job, queue, now) { not is_allowed(job, queue, now) }
+          if is_filler(job, queue, now) { not lookahead_allows(job, queue, now) }
         }
     } else {
       is_next_release(pause.until, queue.critical + lookahead)
     }
 }
 
-// Ordinary jobs are ready, but none fits. The latest safe start is exact here too.
+// Ordinary jobs are ready, but the cut-off allows none. The latest safe start is exact here too.
 pub spec fn is_cut_off_pause(pause: Pause, queue: Queue, now: Int) -> Bool {
   not has_ready(queue.critical, now)
-    and queue.ordinary.all(job => not fits(job, queue, now))
+    and queue.ordinary.all(job => not cut_off_allows(job, queue, now))
     and is_most_urgent_ready(pause.held, queue.ordinary, now)
     and is_next_critical(pause.protects, queue)
     and is_next_release(pause.until, queue.critical + upcoming(queue.ordinary, now))
@@ -235,14 +259,8 @@ pub spec fn ends_in_time(pause: Pause, queue: Queue, now: Int) -> Bool {
     }
 }
 
+// This is all that a pause has to meet.
 pub spec fn is_right_pause(pause: Pause, queue: Queue, start: Int) -> Bool {
   ends_in_time(pause, queue, start)
     and (is_lookahead_pause(pause, queue, start) or is_cut_off_pause(pause, queue, start))
-}
-
-// `other` is more urgent, has to wait for `job`, and is then late even if it goes next. This
-// doesn't depend on how the lookahead works.
-pub spec fn shuts_out(job: Job, start: Int, other: Job, queue: Queue) -> Bool {
-  end = start + job.cost
-  is_more_urgent(other, job, queue) and other.release < end and end + other.cost > other.deadline
 }

@@ -47,16 +47,16 @@ pub spec fn hides_no_pause(queue: Queue, events: [Event], time: Int) -> Bool {
   time <= end_of(events) or rules.is_by_every_release(time, queue.critical + queue.ordinary)
 }
 
-pub spec fn is_right_start(job: Job, policy: Policy, queue: Queue, start: Int) -> Bool {
+pub spec fn policy_allows(job: Job, policy: Policy, queue: Queue, start: Int) -> Bool {
   match policy {
-    :lookahead => rules.may_start(job, queue, start)
+    :lookahead => rules.is_right_start(job, queue, start)
     :always_busy => rules.is_most_urgent_ready(job, rules.contenders(queue, start), start)
   }
 }
 
 pub spec fn is_decided_by(event: Event, policy: Policy, queue: Queue) -> Bool {
   match event {
-    :ran(start, job) => is_right_start(job, policy, queue, start)
+    :ran(start, job) => policy_allows(job, policy, queue, start)
     :paused(start, pause) => policy == :lookahead and rules.is_right_pause(pause, queue, start)
   }
 }
@@ -199,7 +199,7 @@ pub proof fn next_jobs_move_on(
   require event is :ran(_, started)
     and before.has(started)
     and tasks.get(started.task) is some(task)
-    and rules.moves_on(before, after, started, task.period)
+    and rules.is_order_after_start(before, after, started, task.period)
   claim every job in after { is_next_job(job, tasks, events + [event]) }
 }
 
