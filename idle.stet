@@ -239,6 +239,7 @@ pub inline fn Scheduler.decide(edit self, now: Time) -> Decision {
 
   if @running is some(job) { return :busy(job) }
   if @paused is some(Paused { start, pause }) and start <= now < pause.until {
+    proof lemmas.pause_stays_in_time(pause, queue, start, now)
     return :pause(pause)
   }
 

@@ -115,8 +115,8 @@ proof fn twins_finish_together(lone: [Job], jobs: [Job], places: [Int], free_at:
 proof fn lookaheads_are_twins(lone: [Job], jobs: [Job], places: [Int], now: Int, deadline: Int) {
   require are_twins(lone, jobs, places)
   claim are_twins(
-    lone.filter(job => job.release > now and job.deadline < deadline),
-    jobs.filter(job => job.release > now and job.deadline < deadline),
+    rules.upcoming(lone, now).filter(job => job.deadline < deadline),
+    rules.upcoming(jobs, now).filter(job => job.deadline < deadline),
     places,
   )
 
@@ -192,6 +192,19 @@ proof fn start_alike(one: Job, event: Event, lone_queue: Queue, queue: Queue, pl
   }
 }
 
+// A lookahead doesn't change until one of its jobs is released.
+proof fn lookahead_stays(jobs: [Job], deadline: Int, start: Int, now: Int) {
+  require start <= now
+  require every job in jobs {
+    if job.release > start and job.deadline < deadline { job.release > now }
+  }
+
+  claim rules.upcoming(jobs, now).filter(job => job.deadline < deadline)
+    == rules.upcoming(jobs, start).filter(job => job.deadline < deadline)
+
+  if jobs.size > 0 { lookahead_stays(jobs[..jobs.size - 1], deadline, start, now) }
+}
+
 // With no ordinary job, a pause's reason lasts until its end.
 proof fn stays_held(pause: Pause, queue: Queue, start: Int, now: Int) {
   require queue.ordinary.is_empty(), rules.is_right_pause(pause, queue, start)
@@ -206,7 +219,7 @@ proof fn stays_held(pause: Pause, queue: Queue, start: Int, now: Int) {
     if job.release > start and job.deadline < pause.held.deadline { job.release > now }
   }
 
-  prove rules.lookahead_for(pause.held, queue, now) == rules.lookahead_for(pause.held, queue, start)
+  lookahead_stays(queue.critical, pause.held.deadline, start, now)
 }
 
 // During a pause of the scheduler alone, the other starts no critical job, and is free by its end.

@@ -6,7 +6,7 @@ import ./rules { Queue }
 pub spec fn total_cost(jobs: [Job]) -> Int { jobs.sum(job => Int(job.cost)) }
 
 pub spec fn first_release(jobs: [Job]) -> Int {
-  claim every job in jobs { result <= job.release }
+  claim rules.is_by_every_release(result, jobs)
   claim jobs.is_empty() or any job in jobs { result == job.release }
 
   last = jobs.last() else return no_limit
@@ -31,7 +31,7 @@ pub spec fn needed_by(jobs: [Job], now: Int) -> Int {
 }
 
 pub proof fn needed_by_is_exact(jobs: [Job], now: Int, free_at: Int) {
-  require jobs.size > 0, every job in jobs { now <= job.release }
+  require jobs.size > 0, rules.is_by_every_release(now, jobs)
   claim rules.is_unharmed(jobs, free_at) == (free_at <= needed_by(jobs, now))
   claim needed_by(jobs, now) >= first_release(jobs)
 
@@ -44,34 +44,10 @@ pub spec fn soonest_need(jobs: [Job], now: Int) -> Int {
   min(soonest_need(jobs[..jobs.size - 1], now), needed_by(jobs, now))
 }
 
-// The first of them that needs it then.
-pub spec fn tightest(jobs: [Job], now: Int) -> Job? {
-  last = jobs.last() else return none
-  earlier = jobs[..jobs.size - 1]
-  if needed_by(jobs, now) < soonest_need(earlier, now) { last } else { tightest(earlier, now) }
-}
+// The position of the first of them that needs it then.
+pub spec fn tightest_at(jobs: [Job], now: Int) -> Int {
+  claim jobs.is_empty() or 0 <= result < jobs.size
 
-proof fn soonest_need_is_exact(jobs: [Job], now: Int, job: Job, start: Int) {
-  require jobs.size > 0, every other in jobs { now < other.release }
-  claim rules.is_safe_start(jobs, job, start) == (start + job.cost <= soonest_need(jobs, now))
-
-  needed_by_is_exact(jobs, now, start + job.cost)
-  earlier = jobs[..jobs.size - 1]
-  if jobs.size > 1 { soonest_need_is_exact(earlier, now, job, start) }
-}
-
-pub proof fn safe_starts_are(jobs: [Job], now: Int, job: Job) {
-  require every other in jobs { now < other.release }
-  claim every start: Int {
-    rules.is_safe_start(jobs, job, start)
-      == (jobs.is_empty() or start + job.cost <= soonest_need(jobs, now))
-  } by {
-    if jobs.size > 0 { soonest_need_is_exact(jobs, now, job, start) }
-  }
-}
-
-// Returns the position of the tightest job.
-spec fn tightest_at(jobs: [Job], now: Int) -> Int {
   if jobs.size <= 1 { return 0 }
   earlier = jobs[..jobs.size - 1]
   if needed_by(jobs, now) < soonest_need(earlier, now) {
@@ -81,11 +57,29 @@ spec fn tightest_at(jobs: [Job], now: Int) -> Int {
   }
 }
 
+proof fn soonest_need_is_exact(jobs: [Job], now: Int, job: Job, start: Int) {
+  require jobs.size > 0, not rules.has_ready(jobs, now)
+  claim rules.is_safe_start(jobs, job, start) == (start + job.cost <= soonest_need(jobs, now))
+
+  needed_by_is_exact(jobs, now, start + job.cost)
+  earlier = jobs[..jobs.size - 1]
+  if jobs.size > 1 { soonest_need_is_exact(earlier, now, job, start) }
+}
+
+pub proof fn safe_starts_are(jobs: [Job], now: Int, job: Job) {
+  require not rules.has_ready(jobs, now)
+  claim every start: Int {
+    rules.is_safe_start(jobs, job, start)
+      == (jobs.is_empty() or start + job.cost <= soonest_need(jobs, now))
+  } by {
+    if jobs.size > 0 { soonest_need_is_exact(jobs, now, job, start) }
+  }
+}
+
 proof fn tightest_is_first(jobs: [Job], now: Int) {
   require jobs.size > 0
 
   spec at = tightest_at(jobs, now)
-  claim 0 <= at < jobs.size and tightest(jobs, now) == jobs[at]
   claim soonest_need(jobs, now) == needed_by(jobs[..at + 1], now)
   claim every k in 0..jobs.size { soonest_need(jobs, now) <= needed_by(jobs[..k + 1], now) }
   claim every k in 0..at { soonest_need(jobs, now) < needed_by(jobs[..k + 1], now) }
@@ -95,8 +89,8 @@ proof fn tightest_is_first(jobs: [Job], now: Int) {
 }
 
 pub proof fn tightest_is_harmed(jobs: [Job], now: Int, job: Job, free_at: Int) {
-  require jobs.size > 0, every other in jobs { now < other.release }
-  require tightest(jobs, now) == job, free_at > soonest_need(jobs, now)
+  require jobs.size > 0, not rules.has_ready(jobs, now)
+  require jobs[tightest_at(jobs, now)] == job, free_at > soonest_need(jobs, now)
   claim rules.is_first_harmed(job, jobs, soonest_need(jobs, now) + 1)
   claim rules.is_shown_late(job, jobs, free_at)
   claim soonest_need(jobs, now) >= first_release(jobs)
@@ -115,10 +109,15 @@ pub proof fn tightest_is_harmed(jobs: [Job], now: Int, job: Job, free_at: Int) {
 pub proof fn passed_are_more_urgent(jobs: [Job], at: Int, now: Int) {
   require rules.is_in_order(jobs), 0 <= at < jobs.size, jobs[at].release <= now
   claim rules.upcoming(jobs[..at], now)
-    == jobs.filter(job => job.release > now and job.deadline < jobs[at].deadline)
+    == rules.upcoming(jobs, now).filter(job => job.deadline < jobs[at].deadline)
 
   deadline = jobs[at].deadline
-  filter_join(jobs[..at], jobs[at..], job => job.release > now and job.deadline < deadline)
+  passed = rules.upcoming(jobs[..at], now)
+  rest = rules.upcoming(jobs[at..], now)
+  filter_join(jobs[..at], jobs[at..], job => job.release > now)
+  filter_join(passed, rest, job => job.deadline < deadline)
+  filter_all(passed, job => job.deadline < deadline)
+  filter_none(rest, job => job.deadline < deadline)
 }
 
 // The job at `next` is the first of those that are released first, and `second` is the first
@@ -137,8 +136,18 @@ pub spec fn has_no_job_twice(queue: Queue) -> Bool {
 
 pub proof fn shuts_out_none(job: Job, queue: Queue, now: Int) {
   require has_no_job_twice(queue), rules.is_right_start(job, queue, now)
-  claim every other in queue.critical + queue.ordinary {
-    if other.release > now { not rules.shuts_out(job, now, other, queue) }
+  claim every other in rules.upcoming(queue.critical + queue.ordinary, now) {
+    not rules.shuts_out(job, now, other, queue)
+  }
+
+  lookahead = rules.lookahead_for(job, queue, now)
+  prove every other in lookahead { not rules.shuts_out(job, now, other, queue) }
+  prove every other in rules.upcoming(queue.critical, now) {
+    not rules.shuts_out(job, now, other, queue)
+  }
+
+  prove every other in rules.upcoming(queue.ordinary, now) {
+    not rules.shuts_out(job, now, other, queue)
   }
 }
 
@@ -146,4 +155,15 @@ pub proof fn pause_ends_in_time(pause: Pause, queue: Queue, now: Int) {
   require has_no_job_twice(queue), 0 <= now <= no_limit
   require rules.is_lookahead_pause(pause, queue, now) or rules.is_cut_off_pause(pause, queue, now)
   claim rules.ends_in_time(pause, queue, now)
+}
+
+// No more urgent job is released during a pause, so its reason lasts until its end.
+pub proof fn pause_stays_in_time(pause: Pause, queue: Queue, start: Int, now: Int) {
+  require rules.ends_in_time(pause, queue, start), start <= now < pause.until
+  claim rules.ends_in_time(pause, queue, now)
+
+  jobs = queue.critical + queue.ordinary
+  prove every job in jobs {
+    if job.release > start and rules.is_more_urgent(job, pause.held, queue) { job.release > now }
+  }
 }

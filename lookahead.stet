@@ -19,7 +19,7 @@ internal type Lookahead {
   internal readonly now: ProofOnly<Time>,
   internal readonly jobs: ProofOnly<List<Job>> = proof_only([]),
 }
-  claim every job in @jobs { @now < job.release }
+  claim not rules.has_ready(@jobs, @now)
   claim @next_release == lemmas.first_release(@jobs)
   claim @work == min(lemmas.total_cost(@jobs), past_every_deadline)
   claim @end == min(rules.finish_time(@jobs, @now), past_every_deadline)
@@ -27,7 +27,8 @@ internal type Lookahead {
   claim @needed_by == lemmas.soonest_need(@jobs, @now)
 
 internal spec fn Lookahead.names_tightest_in(self, order: [Job]) -> Bool {
-  @jobs.is_empty() or (@tightest < order.size and lemmas.tightest(@jobs, @now) == order[@tightest])
+  @jobs.is_empty()
+    or (@tightest < order.size and @jobs[lemmas.tightest_at(@jobs, @now)] == order[@tightest])
 }
 
 internal fn Lookahead.new(now: Time) -> Lookahead { Lookahead { end: now, now: proof_only(now) } }

@@ -44,7 +44,12 @@ pub fn decide_after(tasks: [Task], calls: [Call], now: Time) -> Decision fails N
     }
   }
 
-  scheduler.decide(now)
+  spec order = scheduler.order
+  decision = scheduler.decide(now)
+
+  // Without this step, it takes a long search to find that a pause's jobs come from the order.
+  prove if decision is :pause(pause) { order.has(pause.held) and order.has(pause.protects) }
+  decision
 }
 
 // A new scheduler's timetable starts at 0.

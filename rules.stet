@@ -54,7 +54,12 @@ pub spec fn is_order_after_start(before: [Job], after: [Job], started: Job, peri
 
 pub spec fn has_ready(jobs: [Job], now: Int) -> Bool { jobs.any(job => job.release <= now) }
 
-pub spec fn upcoming(jobs: [Job], now: Int) -> [Job] { jobs.filter(job => job.release > now) }
+pub spec fn upcoming(jobs: [Job], now: Int) -> [Job] {
+  claim every job in jobs { job.release <= now or result.has(job) }
+  claim every job in result { job.release > now and jobs.has(job) }
+
+  jobs.filter(job => job.release > now)
+}
 
 pub spec fn is_most_urgent_ready(job: Job, jobs: [Job], now: Int) -> Bool {
   jobs.has(job) and job.release <= now and every other in jobs {
@@ -72,7 +77,7 @@ pub spec fn is_by_every_release(time: Int, jobs: [Job]) -> Bool {
 }
 
 pub spec fn is_next_release(time: Int, jobs: [Job]) -> Bool {
-  jobs.any(job => job.release == time) and every job in jobs { time <= job.release }
+  jobs.any(job => job.release == time) and is_by_every_release(time, jobs)
 }
 
 // ---- The lookahead ----
@@ -80,7 +85,7 @@ pub spec fn is_next_release(time: Int, jobs: [Job]) -> Bool {
 // The upcoming jobs of a ready one's own kind that are more urgent than it.
 pub spec fn lookahead_for(ready: Job, queue: Queue, now: Int) -> [Job] {
   kind = if queue.critical.has(ready) { queue.critical } else { queue.ordinary }
-  kind.filter(job => job.release > now and job.deadline < ready.deadline)
+  upcoming(kind, now).filter(job => job.deadline < ready.deadline)
 }
 
 // When the last of these jobs ends, if the processor is free from `free_at` and they run one after
@@ -96,7 +101,7 @@ pub spec fn finish_time(jobs: [Job], free_at: Int) -> Int {
 // none of them has had to wait.
 pub spec fn is_unharmed(jobs: [Job], free_at: Int) -> Bool {
   last = jobs.last() else return true
-  finish_time(jobs, free_at) <= last.deadline or every job in jobs { free_at <= job.release }
+  finish_time(jobs, free_at) <= last.deadline or is_by_every_release(free_at, jobs)
 }
 
 // Starting `job` at `start` harms none of the jobs in its lookahead.
@@ -124,7 +129,7 @@ pub spec fn can_wait_until(start: Int, job: Job, queue: Queue) -> Bool {
   end = start + job.cost
   end <= job.deadline
     and end <= job.release + period
-    and every other in queue.critical { other == job or end <= other.release }
+    and is_by_every_release(end, queue.critical.filter(other => other != job))
 }
 
 // If the processor is taken until `time`, each critical job either doesn't wait or can wait. Only
@@ -135,15 +140,14 @@ pub spec fn is_by_cut_off(time: Int, queue: Queue) -> Bool {
 
 // This job is ready, and would be over by the release of every upcoming critical job.
 pub spec fn is_over_by_critical_release(job: Job, queue: Queue, now: Int) -> Bool {
-  job.release <= now
-    and every other in queue.critical { other.release <= now or now + job.cost <= other.release }
+  job.release <= now and is_by_every_release(now + job.cost, upcoming(queue.critical, now))
 }
 
 // With no critical job ready, this ordinary one is ready and would end soon enough for them. The
 // most urgent has until the cut-off, and any other only until the next critical release.
 pub spec fn cut_off_allows(job: Job, queue: Queue, now: Int) -> Bool {
   if is_most_urgent_ready(job, queue.ordinary, now) { return is_by_cut_off(now + job.cost, queue) }
-  job.release <= now and is_by_every_release(now + job.cost, queue.critical)
+  is_over_by_critical_release(job, queue, now)
 }
 
 // ---- Starts ----
@@ -244,19 +248,15 @@ pub spec fn is_cut_off_pause(pause: Pause, queue: Queue, now: Int) -> Bool {
     }
 }
 
-// Whatever a pause is for, it names a more urgent job, and ends by the release of every such job
-// that is upcoming. The held job would still have been running then.
+// Whatever a pause is for, it names a more urgent upcoming job, and ends by the release of that one
+// and every other such job. The held job would still have been running at one of those releases.
 pub spec fn ends_in_time(pause: Pause, queue: Queue, now: Int) -> Bool {
   jobs = queue.critical + queue.ordinary
-  jobs.has(pause.protects)
-    and is_more_urgent(pause.protects, pause.held, queue)
-    and pause.latest_safe_start < now < pause.until <= pause.protects.release
-    and any job in jobs {
-      now < job.release < now + pause.held.cost and is_more_urgent(job, pause.held, queue)
-    }
-    and every job in jobs {
-      if job.release > now and is_more_urgent(job, pause.held, queue) { pause.until <= job.release }
-    }
+  urgent = upcoming(jobs, now).filter(job => is_more_urgent(job, pause.held, queue))
+  urgent.has(pause.protects)
+    and pause.latest_safe_start < now < pause.until
+    and is_by_every_release(pause.until, urgent)
+    and not is_by_every_release(now + pause.held.cost, urgent)
 }
 
 // This is all that a pause has to meet.
