@@ -7,8 +7,8 @@
 
 pub module
 
+import ./choice { choose }
 import ./lemmas
-import ./lookahead { Lookahead }
 import ./restart_rules
 import ./rules
 import ./warning_rules
@@ -235,7 +235,7 @@ pub inline fn Scheduler.decide(edit self, now: Time) -> Decision {
   // This holds for the time that was asked for, even if the pause began earlier.
   claim if result is :pause(pause) { rules.ends_in_time(pause, queue, now) }
 
-  claim if result is :sleep(until) { until > now and rules.is_next_release(until, @order) }
+  claim if result is :sleep(until) { rules.is_right_sleep(until, @queue(), now) }
 
   if @running is some(job) { return :busy(job) }
   if @paused is some(Paused { start, pause }) and start <= now < pause.until {
@@ -244,203 +244,15 @@ pub inline fn Scheduler.decide(edit self, now: Time) -> Decision {
   }
 
   @paused = none
-  decision = @decide_afresh(now)
-  if decision is :pause(pause) {
-    proof lemmas.pause_ends_in_time(pause, queue, now)
-    @paused = Paused { start: now, pause }
-  }
-
-  decision
-}
-
-// Decides for `now` from the order alone.
-inline fn Scheduler.decide_afresh(edit self, now: Time) -> Decision {
-  spec queue = (old self).queue()
-
-  proved require @running is none, @paused is none
-  claim match result {
-    :run(job) => rules.is_right_start(job, queue, now) and @has_started(job, old self)
-    :pause(pause) => identical(self, old self)
-      and (rules.is_lookahead_pause(pause, queue, now) or rules.is_cut_off_pause(pause, queue, now))
-    :sleep(until) =>
-      identical(self, old self) and until > now and rules.is_next_release(until, @order)
-    :busy(_) => false
-  }
-
-  // Every job ahead of the first ready one is upcoming and more urgent. Of those passed so far,
-  // `next` is the one that is released first, and `second_release` is the first of the others'.
-  var critical = Lookahead(now), next = 0, second_release = no_limit
-  for at in 0..@critical_count {
-    invariant critical.now == now and critical.jobs == @order[..at]
-    invariant critical.names_tightest_in(@order)
-    invariant lemmas.are_first_two(@order[..at], next, second_release)
-
-    job = @order[at]
-    if job.release <= now {
-      proof lemmas.passed_are_more_urgent(queue.critical, at, now)
-      proof filter_all(@order[..at], other => other.release > now)
-      decision = @start_or_hold(at, critical, now)
-      return if decision is :pause(pause) { @fill_or_pause(pause, now) } else { decision }
+  match choose(self, now) {
+    :start(at) => :run(@start(at))
+    :pause(pause) => {
+      proof lemmas.pause_ends_in_time(pause, queue, now)
+      @paused = Paused { start: now, pause }
+      :pause(pause)
     }
-
-    if job.release < critical.next_release { next = at }
-    second_release = min(second_release, max(job.release, critical.next_release))
-    critical.add(job, at)
+    :sleep(until) => :sleep(until)
   }
-
-  cut_off = if @critical_count == 0 { no_limit } else { @cut_off(next, second_release) }
-  prove not rules.has_ready(queue.critical, now)
-  prove @critical_count == 0 or rules.is_next_critical(@order[next], queue)
-  prove every time: Int { rules.is_by_cut_off(time, queue) == (time <= cut_off) }
-  prove every time: Int {
-    rules.is_by_every_release(time, queue.critical) == (time <= critical.next_release)
-  }
-
-  // `held` is where the most urgent ready job is, if that would end after the cut-off. It has to
-  // wait for the next critical job anyway, so a job that is over by that release doesn't delay it.
-  var ordinary = Lookahead(now), held: Size? = none, ends_by = cut_off
-  for at in @critical_count..@order.size {
-    invariant ordinary.jobs == rules.upcoming(@order[@critical_count..at], now)
-    invariant ordinary.names_tightest_in(@order)
-    invariant every k in @critical_count..at { not rules.cut_off_allows(@order[k], queue, now) }
-    invariant if held is some(first) {
-      @critical_count <= first < at
-        and rules.is_most_urgent_ready(@order[first], queue.ordinary, now)
-        and ends_by == critical.next_release
-    } else {
-      ends_by == cut_off and every k in @critical_count..at { @order[k].release > now }
-    }
-
-    job = @order[at]
-    if job.release > now {
-      ordinary.add(job, at)
-    } else if now + job.cost <= ends_by {
-      proof lemmas.passed_are_more_urgent(queue.ordinary, at - @critical_count, now)
-      prove queue.ordinary[..at - @critical_count] == @order[@critical_count..at]
-      prove rules.cut_off_allows(job, queue, now)
-      return @start_or_hold(at, ordinary, now, critical.next_release)
-    } else if held is none {
-      (held, ends_by) = (at, critical.next_release)
-    }
-  }
-
-  until = min(ordinary.next_release, critical.next_release)
-  job = @order[held else return :sleep(until)]
-  :pause(Pause { held: job, latest_safe_start: cut_off - job.cost, protects: @order[next], until })
-}
-
-// How long the next critical job can be kept waiting. It has to be on time, and over before any
-// other critical job is released, so that the wait changes nothing for those.
-fn Scheduler.cut_off(self, next: Size, second_release: Int) -> Int {
-  job = @order[next]
-  ends_by = min(job.deadline, min(second_release, job.release + @periods[job.task]))
-  max(ends_by - job.cost, job.release)
-}
-
-// Starts the job at `at`, unless it would still be running when the lookahead needs the processor.
-inline fn Scheduler.start_or_hold(
-  edit self,
-  at: Size,
-  lookahead: Lookahead,
-  now: Time,
-  pause_ends_by: Int = no_limit,
-) -> Decision {
-  spec queue = (old self).queue()
-  spec candidate = (old @order)[at]
-
-  proved require @paused is none
-  proved require at < @order.size, rules.is_candidate(@order[at], @queue(), now)
-  proved require lookahead.now == now, lookahead.names_tightest_in(@order)
-  proved require lookahead.jobs == rules.lookahead_for(@order[at], @queue(), now)
-  proved require pause_ends_by
-    == if rules.has_ready(@queue().critical, now) {
-      no_limit
-    } else {
-      lemmas.first_release(@queue().critical)
-    }
-
-  claim match result {
-    :run(job) =>
-      job == candidate and rules.lookahead_allows(job, queue, now) and @has_started(job, old self)
-    :pause(pause) => identical(self, old self)
-      and rules.holds_candidate(pause, queue, now)
-      and rules.is_next_release(
-        pause.until,
-        if rules.has_ready(queue.critical, now) {
-          lookahead.jobs
-        } else {
-          queue.critical + lookahead.jobs
-        },
-      )
-    else => false
-  }
-
-  held = @order[at]
-  proof lemmas.safe_starts_are(lookahead.jobs, now, held)
-  latest_safe_start = lookahead.needed_by - held.cost
-  if now <= latest_safe_start { return :run(@start(at)) }
-  proof lemmas.tightest_is_harmed(lookahead.jobs, now, @order[lookahead.tightest], now + held.cost)
-  until = min(lookahead.next_release, pause_ends_by)
-  :pause(Pause { held, latest_safe_start, protects: @order[lookahead.tightest], until })
-}
-
-// While a critical job is held, an ordinary one may start if it's over by the first release of any
-// upcoming critical job. Only the most urgent such job is tried.
-fn Scheduler.fill_or_pause(edit self, pause: Pause, now: Time) -> Decision {
-  spec queue = (old self).queue()
-
-  proved require @paused is none, rules.has_ready(@queue().critical, now)
-  proved require rules.holds_candidate(pause, @queue(), now)
-  proved require rules.is_next_release(pause.until, rules.lookahead_for(pause.held, @queue(), now))
-  claim match result {
-    :run(job) => rules.is_right_start(job, queue, now) and @has_started(job, old self)
-    :pause(cut) => identical(self, old self) and rules.is_lookahead_pause(cut, queue, now)
-    else => false
-  }
-
-  // This only saves time.
-  if @critical_count == @order.size { return :pause(pause) }
-
-  var ends_by = no_limit
-  for at, job in @order[..@critical_count] {
-    invariant ends_by == lemmas.first_release(rules.upcoming(@order[..at], now))
-
-    if job.release > now { ends_by = min(ends_by, job.release) }
-  }
-
-  // This ties `ends_by` to the rule that the claims use.
-  prove every job: Job {
-    rules.is_over_by_critical_release(job, queue, now)
-      == (job.release <= now and now + job.cost <= ends_by)
-  }
-
-  var ordinary = Lookahead(now), has_tried = false
-  for at in @critical_count..@order.size {
-    invariant ordinary.jobs == rules.upcoming(@order[@critical_count..at], now)
-    invariant if has_tried {
-      any k in @critical_count..at {
-        rules.is_filler(@order[k], queue, now) and not rules.lookahead_allows(@order[k], queue, now)
-      }
-    } else {
-      every k in @critical_count..at {
-        not rules.is_over_by_critical_release(@order[k], queue, now)
-      }
-    }
-
-    job = @order[at]
-    if job.release > now {
-      ordinary.add(job, at)
-    } else if not has_tried and now + job.cost <= ends_by {
-      proof lemmas.passed_are_more_urgent(queue.ordinary, at - @critical_count, now)
-      prove rules.is_filler(job, queue, now)
-      prove ordinary.jobs == rules.lookahead_for(job, queue, now)
-      proof lemmas.safe_starts_are(ordinary.jobs, now, job)
-      if now + job.cost <= ordinary.needed_by { return :run(@start(at)) }
-      has_tried = true
-    }
-  }
-
-  :pause(Pause { ..pause, until: min(pause.until, ordinary.next_release) })
 }
 
 // Starts the most urgent job that is ready, whatever is about to be released.
@@ -460,7 +272,7 @@ internal fn Scheduler.decide_always_busy(edit self, now: Time) -> Decision {
 
   // It's never idle while a job is ready.
   claim result is not :pause(_)
-  claim if result is :sleep(until) { until > now and rules.is_next_release(until, @order) }
+  claim if result is :sleep(until) { rules.is_right_sleep(until, @queue(), now) }
 
   if @running is some(job) { return :busy(job) }
   var next_release = no_limit

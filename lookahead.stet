@@ -14,7 +14,7 @@ internal type Lookahead {
   internal readonly next_release: Int = no_limit,
   // The time by which they need the processor, and the position of the one that sets that time.
   internal readonly needed_by: Int = no_limit,
-  internal readonly tightest: Size = 0,
+  internal readonly tightest_at: Size = 0,
   // Only proofs have these, so they take no time or memory.
   internal readonly now: ProofOnly<Time>,
   internal readonly jobs: ProofOnly<List<Job>> = proof_only([]),
@@ -28,7 +28,7 @@ internal type Lookahead {
 
 internal spec fn Lookahead.names_tightest_in(self, order: [Job]) -> Bool {
   @jobs.is_empty()
-    or (@tightest < order.size and @jobs[lemmas.tightest_at(@jobs, @now)] == order[@tightest])
+    or (@tightest_at < order.size and @jobs[lemmas.tightest_at(@jobs, @now)] == order[@tightest_at])
 }
 
 internal fn Lookahead.new(now: Time) -> Lookahead { Lookahead { end: now, now: proof_only(now) } }
@@ -53,5 +53,5 @@ internal inline fn Lookahead.add(edit self, job: Job, at: Size) {
 
   // This ties the running totals to the time that lemmas.stet is about.
   prove start_by == lemmas.needed_by(@jobs, @now)
-  if start_by < @needed_by { (@needed_by, @tightest) = (start_by, at) }
+  if start_by < @needed_by { (@needed_by, @tightest_at) = (start_by, at) }
 }

@@ -189,7 +189,7 @@ pub spec fn shuts_out(job: Job, start: Int, other: Job, queue: Queue) -> Bool {
   is_more_urgent(other, job, queue) and other.release < end and end + other.cost > other.deadline
 }
 
-// ---- Pauses ----
+// ---- Pauses and sleeps ----
 
 // Of the jobs that are harmed if the processor is taken until `free_at`, `job` is the most urgent.
 pub spec fn is_first_harmed(job: Job, order: [Job], free_at: Int) -> Bool {
@@ -207,13 +207,11 @@ pub spec fn is_shown_late(job: Job, lookahead: [Job], free_at: Int) -> Bool {
   }
 }
 
-// The lookahead holds the candidate. The latest safe start is exact, and the protected job is the
-// first that a later one would harm.
-pub spec fn holds_candidate(pause: Pause, queue: Queue, now: Int) -> Bool {
+// This lookahead doesn't allow the held job to start. The latest safe start is exact, and the
+// protected job is the first that a later one would harm.
+pub spec fn is_called_for(pause: Pause, lookahead: [Job], now: Int) -> Bool {
   held = pause.held
-  lookahead = lookahead_for(held, queue, now)
-  is_candidate(held, queue, now)
-    and not is_safe_start(lookahead, held, now)
+  not is_safe_start(lookahead, held, now)
     and is_shown_late(pause.protects, lookahead, now + held.cost)
     and is_first_harmed(pause.protects, lookahead, pause.latest_safe_start + 1 + held.cost)
     and every start: Int {
@@ -221,11 +219,12 @@ pub spec fn holds_candidate(pause: Pause, queue: Queue, now: Int) -> Bool {
     }
 }
 
-// The pause ends when a more urgent job is released. If it holds a critical job, no ordinary one
-// can fill the wait, and it also ends when one of those is released.
+// The lookahead holds the candidate until a more urgent job is released. If the candidate is
+// critical, no ordinary job can fill the wait, and the pause also ends when one is released.
 pub spec fn is_lookahead_pause(pause: Pause, queue: Queue, now: Int) -> Bool {
   lookahead = lookahead_for(pause.held, queue, now)
-  holds_candidate(pause, queue, now)
+  is_candidate(pause.held, queue, now)
+    and is_called_for(pause, lookahead, now)
     and if has_ready(queue.critical, now) {
       is_next_release(pause.until, lookahead + upcoming(queue.ordinary, now))
         and every job in queue.ordinary {
@@ -263,4 +262,9 @@ pub spec fn ends_in_time(pause: Pause, queue: Queue, now: Int) -> Bool {
 pub spec fn is_right_pause(pause: Pause, queue: Queue, start: Int) -> Bool {
   ends_in_time(pause, queue, start)
     and (is_lookahead_pause(pause, queue, start) or is_cut_off_pause(pause, queue, start))
+}
+
+// No job is ready, and the sleep ends when one is.
+pub spec fn is_right_sleep(until: Int, queue: Queue, now: Int) -> Bool {
+  until > now and is_next_release(until, queue.critical + queue.ordinary)
 }

@@ -1,0 +1,119 @@
+// Chooses what the processor does next, in one pass over the scheduler's order. It changes nothing.
+import ./idle { Job, Pause, Scheduler, Time, no_limit }
+import ./lemmas
+import ./rules
+import ./walk { Walk }
+
+internal type Choice =
+  // Start the job at this position in the order.
+  | start(Size)
+  | pause(Pause)
+  | sleep(Int)
+
+spec fn Choice.is_right(self, scheduler: Scheduler, now: Int) -> Bool {
+  queue = scheduler.queue()
+  match self {
+    :start(at) => scheduler.order.get(at) is some(job) and rules.is_right_start(job, queue, now)
+    :pause(pause) =>
+      rules.is_lookahead_pause(pause, queue, now) or rules.is_cut_off_pause(pause, queue, now)
+    :sleep(until) => rules.is_right_sleep(until, queue, now)
+  }
+}
+
+// If any critical job is ready, the most urgent of them is the candidate.
+internal inline fn choose(scheduler: Scheduler, now: Time) -> Choice {
+  claim result.is_right(scheduler, now)
+
+  var critical = Walk(scheduler.order[..scheduler.critical_count], now)
+  candidate = critical.find_ready() else return choose_ordinary(scheduler, critical)
+  if critical.allows(candidate) { return :start(critical.at) }
+  fill_wait(scheduler, critical, candidate)
+}
+
+// No critical job is ready, so the walk has passed them all. The candidate is the most urgent ready
+// job, if that would end by the cut-off.
+inline fn choose_ordinary(scheduler: Scheduler, critical: Walk) -> Choice {
+  spec queue = scheduler.queue()
+  spec now = critical.now
+
+  proved require critical.jobs == queue.critical, critical.at == critical.jobs.size
+  proved require not rules.has_ready(queue.critical, now)
+  claim result.is_right(scheduler, now)
+
+  critical_release = critical.lookahead.next_release
+  proof filter_all(queue.critical, job => job.release > now)
+  prove critical_release == lemmas.first_release(queue.critical)
+  var ordinary = Walk(scheduler.order[scheduler.critical_count..], critical.now)
+  most_urgent =
+    ordinary.find_ready() else return :sleep(min(critical_release, ordinary.lookahead.next_release))
+
+  prove rules.is_most_urgent_ready(most_urgent, queue.ordinary, now)
+  prove every job: Job {
+    rules.is_over_by_critical_release(job, queue, now)
+      == (job.release <= now and now + job.cost <= critical_release)
+  }
+
+  // If it wouldn't, it has to wait for the next critical job anyway. So a job that is over by that
+  // one's release can go ahead, and doesn't delay it.
+  latest_safe_start = cut_off(scheduler, critical) - most_urgent.cost
+  candidate = if critical.now <= latest_safe_start {
+    most_urgent
+  } else {
+    ordinary.find_ready(ends_by: critical_release) else return :pause(Pause {
+      held: most_urgent,
+      latest_safe_start,
+      protects: critical.jobs[critical.next_at],
+      until: min(critical_release, ordinary.lookahead.next_release),
+    })
+  }
+
+  prove rules.is_candidate(candidate, queue, now)
+  prove ordinary.lookahead.jobs == rules.lookahead_for(candidate, queue, now)
+  if ordinary.allows(candidate) { return :start(scheduler.critical_count + ordinary.at) }
+  prove rules.is_next_release(
+    min(ordinary.lookahead.next_release, critical_release),
+    queue.critical + ordinary.lookahead.jobs,
+  )
+  :pause(ordinary.hold(candidate, critical_release))
+}
+
+// How long the next critical job can be kept waiting. It has to be on time, and over before any
+// other critical job is released, so that the wait changes nothing for those.
+inline fn cut_off(scheduler: Scheduler, critical: Walk) -> Int {
+  spec queue = scheduler.queue()
+
+  proved require critical.jobs == queue.critical, critical.at == critical.jobs.size
+  proved require not rules.has_ready(queue.critical, critical.now)
+  claim every time: Int {
+    if time <= no_limit { rules.is_by_cut_off(time, queue) == (time <= result) }
+  }
+
+  if critical.jobs.is_empty() { return no_limit }
+  next = critical.jobs[critical.next_at]
+  following_release = next.release + scheduler.periods[next.task]
+  ends_by = min(next.deadline, min(critical.second_release, following_release))
+  max(ends_by - next.cost, next.release)
+}
+
+// The lookahead holds a critical job. An ordinary one may start meanwhile, if it's over by the
+// first release of any upcoming critical job. Only the most urgent such job is tried.
+inline fn fill_wait(scheduler: Scheduler, critical: Walk, held: Job) -> Choice {
+  spec queue = scheduler.queue()
+  spec now = critical.now
+
+  proved require critical.jobs == queue.critical,
+    rules.is_most_urgent_ready(held, queue.critical, now)
+  proved require critical.lookahead.jobs == rules.lookahead_for(held, queue, now)
+  proved require not rules.lookahead_allows(held, queue, now)
+  claim result.is_right(scheduler, now)
+
+  // The first test only saves time.
+  var ordinary = Walk(scheduler.order[scheduler.critical_count..], critical.now)
+  if not ordinary.jobs.is_empty()
+      and ordinary.find_ready(ends_by: critical.next_release()) is some(filler)
+      and ordinary.allows(filler) {
+    return :start(scheduler.critical_count + ordinary.at)
+  }
+
+  :pause(critical.hold(held, ordinary.next_release()))
+}
