@@ -141,13 +141,6 @@ internal spec fn Scheduler.queue(self) -> rules.Queue {
   }
 }
 
-// The scheduler is as it was `before`, except that `job` is running and its task has moved on.
-spec fn Scheduler.has_started(self, job: Job, before: Scheduler) -> Bool {
-  identical(self, Scheduler { ..before, order: @order, running: job })
-    and @periods.get(job.task) is some(period)
-    and rules.is_order_after_start(before.order, @order, job, period)
-}
-
 // This is the scheduler's only call that allocates.
 pub fn Scheduler.new(tasks: [Task]) -> Scheduler fails NoTasks {
   claim never panics
@@ -189,53 +182,38 @@ pub inline fn Scheduler.decide(edit self, now: Time) -> Decision {
   claim never allocates
   claim terminates
 
-  // A started job is never interrupted.
-  claim if old @running is some(job) { result == :busy(job) } else { result is not :busy(_) }
-  claim if result is :run(job) {
-    @running == job
-  } else {
-    identical(self, Scheduler { ..old self, paused: @paused })
-  }
-
   spec queue = (old self).queue()
 
-  // Asking again within a pause gives that same pause. Any other time is decided afresh.
-  claim if old @paused is some(kept) and kept.start <= now < kept.pause.until {
-    result == :pause(kept.pause) and identical(self, old self)
-  } else if result is :pause(pause) {
-    @paused == Paused { start: now, pause } and rules.is_right_pause(pause, queue, now)
-  } else {
-    @paused is none
-  }
+  // SPEC.md's first rule: a started job is never interrupted.
+  claim if old @running is some(job) { result == :busy(job) } else { result is not :busy(_) }
 
-  // Jobs start in turn, and none is early, repeated or skipped.
-  claim @periods == old @periods and @marks == old @marks
-  claim if result is :run(job) {
-    job.release <= now and rules.is_order_after_start(old @order, @order, job, @periods[job.task])
-  }
-
-  // Only the candidate or the filler starts, and never if the lookahead shows that it would make a
-  // more urgent job late.
-  claim if result is :run(job) { rules.is_right_start(job, queue, now) }
-  claim if result is :run(job) {
-    every other in old @order {
-      if other.release > now { not rules.shuts_out(job, now, other, queue) }
-    }
-  } by {
-    if result is :run(job) { lemmas.shuts_out_none(job, queue, now) }
-  }
-
-  // A job that goes ahead of a more urgent ready one is over by the next critical release.
-  claim if result is :run(job) {
-    rules.is_most_urgent_ready(job, rules.contenders(queue, now), now)
-      or (queue.critical.any(other => other.release > now)
-        and rules.is_over_by_critical_release(job, queue, now))
-  }
-
-  // This holds for the time that was asked for, even if the pause began earlier.
+  // Its second: every pause names the upcoming job that it protects, and ends by that job's
+  // release.
   claim if result is :pause(pause) { rules.ends_in_time(pause, queue, now) }
 
-  claim if result is :sleep(until) { rules.is_right_sleep(until, @queue(), now) }
+  // Its third: a job never starts if the lookahead shows that it would make a more urgent one late.
+  claim if result is :run(job) { rules.lookahead_allows(job, queue, now) }
+
+  // When each answer is given, and all that it changes.
+  claim if old @paused is some(kept) and kept.start <= now < kept.pause.until {
+    result == :pause(kept.pause) and identical(self, old self)
+  } else {
+    match result {
+      :run(job) => rules.has_its_turn(job, queue, now)
+        and rules.is_order_after_start(old @order, @order, job, @periods)
+        and identical(self, Scheduler { ..old self, order: @order, running: job, paused: none })
+      :pause(pause) => rules.is_right_pause(pause, queue, now)
+        and identical(self, Scheduler { ..old self, paused: Paused { start: now, pause } })
+      :sleep(until) => rules.is_right_sleep(until, queue, now)
+        and identical(self, Scheduler { ..old self, paused: none })
+      :busy(_) => identical(self, old self)
+    }
+  }
+
+  // The harm that a start must never do, however the job was chosen.
+  claim if result is :run(job) { rules.spares_urgent_jobs(job, queue, now) } by {
+    if result is :run(job) { lemmas.start_spares_urgent_jobs(job, queue, now) }
+  }
 
   if @running is some(job) { return :busy(job) }
   if @paused is some(Paused { start, pause }) and start <= now < pause.until {
@@ -261,18 +239,19 @@ internal fn Scheduler.decide_always_busy(edit self, now: Time) -> Decision {
   claim never panics
   claim terminates
 
-  // It keeps the same rules as `decide`, so that only the pauses set the two apart.
-  claim if old @running is some(job) { result == :busy(job) } else { result is not :busy(_) }
-  claim if result is :run(job) {
-    rules.is_most_urgent_ready(job, rules.contenders((old self).queue(), now), now)
-      and @has_started(job, old self)
-  } else {
-    identical(self, old self)
-  }
+  spec queue = (old self).queue()
 
-  // It's never idle while a job is ready.
-  claim result is not :pause(_)
-  claim if result is :sleep(until) { rules.is_right_sleep(until, @queue(), now) }
+  // Like `decide`, it interrupts no job. But it never pauses, and never lets a job go ahead of a
+  // more urgent one that is ready.
+  claim if old @running is some(job) { result == :busy(job) } else { result is not :busy(_) }
+  claim match result {
+    :run(job) => rules.is_most_urgent_ready(job, rules.contenders(queue, now), now)
+      and rules.is_order_after_start(old @order, @order, job, @periods)
+      and identical(self, Scheduler { ..old self, order: @order, running: job })
+    :pause(_) => false
+    :sleep(until) => rules.is_right_sleep(until, queue, now) and identical(self, old self)
+    :busy(_) => identical(self, old self)
+  }
 
   if @running is some(job) { return :busy(job) }
   var next_release = no_limit
@@ -291,8 +270,7 @@ internal fn Scheduler.decide_always_busy(edit self, now: Time) -> Decision {
 pub fn Scheduler.finish(edit self) {
   require @running is not none
   claim never allocates
-  claim @running is none and @order == old @order and @periods == old @periods
-  claim @critical_count == old @critical_count and @marks == old @marks and @paused is none
+  claim identical(self, Scheduler { ..old self, running: none })
 
   @running = none
 }
@@ -316,7 +294,9 @@ pub fn Scheduler.restart(edit self, time: Time) {
 // `inline`, a decision among a few tasks takes about 5% longer.
 inline fn Scheduler.start(edit self, at: Size) -> Job {
   proved require @paused is none, at < @order.size, @order[at].release <= max_ticks
-  claim result == (old @order)[at] and @has_started(result, old self)
+  claim result == (old @order)[at]
+  claim rules.is_order_after_start(old @order, @order, result, @periods)
+  claim identical(self, Scheduler { ..old self, order: @order, running: result })
 
   job = @order[at]
   period = @periods[job.task]

@@ -134,11 +134,9 @@ pub spec fn has_no_job_twice(queue: Queue) -> Bool {
   every job in queue.ordinary { not queue.critical.has(job) }
 }
 
-pub proof fn shuts_out_none(job: Job, queue: Queue, now: Int) {
+pub proof fn start_spares_urgent_jobs(job: Job, queue: Queue, now: Int) {
   require has_no_job_twice(queue), rules.is_right_start(job, queue, now)
-  claim every other in rules.upcoming(queue.critical + queue.ordinary, now) {
-    not rules.shuts_out(job, now, other, queue)
-  }
+  claim rules.spares_urgent_jobs(job, queue, now)
 
   lookahead = rules.lookahead_for(job, queue, now)
   prove every other in lookahead { not rules.shuts_out(job, now, other, queue) }

@@ -38,7 +38,13 @@ pub spec fn is_first_job(job: Job, task: Task) -> Bool {
 }
 
 // The started job's task has moved on by one period, and every other task is where it was.
-pub spec fn is_order_after_start(before: [Job], after: [Job], started: Job, period: Int) -> Bool {
+pub spec fn is_order_after_start(
+  before: [Job],
+  after: [Job],
+  started: Job,
+  periods: [Span],
+) -> Bool {
+  period = periods.get(started.task) else return false
   after.size == before.size and every job in after {
     if job.task == started.task {
       job.release == started.release + period
@@ -175,18 +181,31 @@ pub spec fn is_filler(job: Job, queue: Queue, now: Int) -> Bool {
     }
 }
 
-// This is all that a start has to meet.
-pub spec fn is_right_start(job: Job, queue: Queue, now: Int) -> Bool {
-  lookahead_allows(job, queue, now)
-    and (is_candidate(job, queue, now)
-      or (is_critical_held(queue, now) and is_filler(job, queue, now)))
+// No other job may start now. This one is ready, and is the candidate or else the filler.
+pub spec fn has_its_turn(job: Job, queue: Queue, now: Int) -> Bool {
+  is_candidate(job, queue, now) or (is_critical_held(queue, now) and is_filler(job, queue, now))
 }
 
-// `other` is more urgent, has to wait for `job`, and is then late even if it goes next. This
-// doesn't depend on how the lookahead works.
+// This is all that a start has to meet.
+pub spec fn is_right_start(job: Job, queue: Queue, now: Int) -> Bool {
+  has_its_turn(job, queue, now) and lookahead_allows(job, queue, now)
+}
+
+// `other` is more urgent, has to wait for `job`, and is then late even if it goes next.
 pub spec fn shuts_out(job: Job, start: Int, other: Job, queue: Queue) -> Bool {
   end = start + job.cost
   is_more_urgent(other, job, queue) and other.release < end and end + other.cost > other.deadline
+}
+
+// This job shuts out no upcoming one. If it goes ahead of a more urgent ready one, it's over by the
+// next critical release. This doesn't depend on how the lookahead or the cut-off works.
+pub spec fn spares_urgent_jobs(job: Job, queue: Queue, now: Int) -> Bool {
+  (every other in upcoming(queue.critical + queue.ordinary, now) {
+    not shuts_out(job, now, other, queue)
+  })
+    and (is_most_urgent_ready(job, contenders(queue, now), now)
+      or (not upcoming(queue.critical, now).is_empty()
+        and is_over_by_critical_release(job, queue, now)))
 }
 
 // ---- Pauses and sleeps ----

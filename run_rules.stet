@@ -198,8 +198,7 @@ pub proof fn next_jobs_move_on(
   require every job in before { is_next_job(job, tasks, events) }
   require event is :ran(_, started)
     and before.has(started)
-    and tasks.get(started.task) is some(task)
-    and rules.is_order_after_start(before, after, started, task.period)
+    and rules.is_order_after_start(before, after, started, tasks.map(task => task.period))
   claim every job in after { is_next_job(job, tasks, events + [event]) }
 }
 

@@ -7,7 +7,8 @@ import unicode
 import ./idle { Job, NoTasks, Pause, Scheduler, Task, Time, TooLong, max_ticks, too_long }
 import ./run_rules
 
-// The always-busy scheduler is the same one without its pauses.
+// Both schedulers rank jobs the same way. The always-busy one starts the most urgent ready job at
+// once. The one with the lookahead may pause instead, or let a less urgent job go ahead.
 pub type Policy = lookahead | always_busy
 
 // What the processor began to do, and when. Between events it has no job that is ready.
