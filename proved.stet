@@ -58,30 +58,32 @@ spec fn last_restart(calls: [Call]) -> Int {
   if last is :restart(time) { time } else { last_restart(calls[..calls.size - 1]) }
 }
 
+// The decision that a controller was first given and the scheduler that this left, and then its
+// answers when it asked again.
+pub data Wait { first: Decision, scheduler: Scheduler, answers: List<Decision> }
+
 // However often a controller asks again during a pause or a sleep, it gets the same answer, and
-// leaves the scheduler as it would have by waiting. `times` are those that it asks again for.
-pub fn asking_early_changes_nothing(
-  edit scheduler: Scheduler,
-  start: Time,
-  times: [Time],
-) -> ProofOnly<Bool> {
-  claim result
+// leaves the scheduler as it would have by waiting. A claim can't call `decide`, which edits its
+// scheduler. So this makes the calls: one for `start`, and one for each of `times` within the wait.
+pub fn asking_early_changes_nothing(edit scheduler: Scheduler, start: Time, times: [Time]) -> Wait {
+  claim every answer in result.answers { answer == result.first }
+  claim identical(scheduler, result.scheduler)
 
   first = scheduler.decide(start)
+  var wait = Wait { first, scheduler, answers: [] }
   until = match first {
     :pause(pause) => pause.until
     :sleep(time) => time
-    :run(_) | :busy(_) => return proof_only(true)
+    :run(_) | :busy(_) => return wait
   }
 
-  spec waiting = scheduler
   for time in times {
-    invariant identical(scheduler, waiting)
+    invariant identical(scheduler, wait.scheduler)
 
-    if start <= time < until and scheduler.decide(time) != first { return proof_only(false) }
+    if start <= time < until { wait.answers.push(scheduler.decide(time)) }
   }
 
-  proof_only(identical(scheduler, waiting))
+  wait
 }
 
 // A warning is never a false alarm, in any run that `compare` or `play` can make. This doesn't
