@@ -113,33 +113,33 @@ pub proof fn no_false_alarm(
     == run_rules.jobs_started(events[..first], found.other) + 1
 }
 
-// With the lookahead, ordinary tasks don't change which critical jobs are on time. `alone` is a run
-// of the critical tasks, and `beside` is a run of them all. The job is the one of the task at
-// `index` that has this deadline. This doesn't depend on how the cut-off is worked out.
+// With the lookahead, ordinary tasks don't change which critical jobs are on time. `lone_events` is
+// a run of the critical tasks alone, and `events` is a run of them all. The job is the one of the
+// task at `index` that has this deadline. This doesn't depend on how the cut-off is worked out.
 pub proof fn critical_jobs_are_unaffected(
   tasks: [Task],
-  alone: [Event],
-  beside: [Event],
+  lone_events: [Event],
+  events: [Event],
   end: Time,
   index: Int,
   deadline: Int,
 ) {
-  require run_rules.is_whole_run(alone, tasks.filter(task => task.critical), :lookahead, end)
-  require run_rules.is_whole_run(beside, tasks, :lookahead, end)
+  require run_rules.is_whole_run(lone_events, tasks.filter(task => task.critical), :lookahead, end)
+  require run_rules.is_whole_run(events, tasks, :lookahead, end)
   require 0 <= index < tasks.size, tasks[index].critical, deadline <= end
 
-  spec index_alone = tasks[..index].count(task => task.critical)
-  claim run_rules.is_on_time(beside, index, deadline)
-    == run_rules.is_on_time(alone, index_alone, deadline)
+  spec lone_index = tasks[..index].count(task => task.critical)
+  claim run_rules.is_on_time(events, index, deadline)
+    == run_rules.is_on_time(lone_events, lone_index, deadline)
 
   isolation.split_is_valid(tasks)
   isolation.place_is_count(tasks, index)
   isolation.same_jobs_are_on_time(
     isolation.split_of(tasks),
-    alone,
-    beside,
+    lone_events,
+    events,
     end,
-    index_alone,
+    lone_index,
     deadline,
   )
 }

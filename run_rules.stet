@@ -34,17 +34,21 @@ pub spec fn start_of(event: Event) -> Int {
   }
 }
 
-pub spec fn end_of(events: [Event]) -> Int {
-  last = events.last() else return 0
-  match last {
+pub spec fn end_of(event: Event) -> Int {
+  match event {
     :ran(start, job) => start + job.cost
     :paused(_, pause) => pause.until
   }
 }
 
+pub spec fn end_of_last(events: [Event]) -> Int {
+  last = events.last() else return 0
+  end_of(last)
+}
+
 // From the end of these events until `time`, no job is ready. So no pause has been left out.
 pub spec fn hides_no_pause(queue: Queue, events: [Event], time: Int) -> Bool {
-  time <= end_of(events) or rules.is_by_every_release(time, queue.critical + queue.ordinary)
+  time <= end_of_last(events) or rules.is_by_every_release(time, queue.critical + queue.ordinary)
 }
 
 pub spec fn policy_allows(job: Job, policy: Policy, queue: Queue, start: Int) -> Bool {
@@ -62,7 +66,7 @@ pub spec fn is_decided_by(event: Event, policy: Policy, queue: Queue) -> Bool {
 }
 
 pub spec fn may_follow(event: Event, earlier: [Event], tasks: [Task], policy: Policy) -> Bool {
-  start_of(event) >= end_of(earlier) and any queue: Queue {
+  start_of(event) >= end_of_last(earlier) and any queue: Queue {
     is_queue_after(queue, tasks, earlier)
       and hides_no_pause(queue, earlier, start_of(event))
       and is_decided_by(event, policy, queue)
@@ -242,7 +246,7 @@ pub proof fn ends_before(
   later: Int,
 ) {
   require is_timeline(events, tasks, policy, end), 0 <= earlier < later < events.size
-  claim end_of(events[..earlier + 1]) <= start_of(events[later])
+  claim end_of_last(events[..earlier + 1]) <= start_of(events[later])
 
   rest = events[..events.size - 1]
   if later < rest.size {

@@ -115,7 +115,7 @@ type Simulation {
   claim @scheduler.marks == @tasks.map(task => task.critical)
   claim run_rules.is_queue_after(@scheduler.queue(), @tasks, @events)
   claim run_rules.is_timeline(@events, @tasks, @policy, @end)
-  claim @now >= run_rules.end_of(@events)
+  claim @now >= run_rules.end_of_last(@events)
   claim run_rules.hides_no_pause(@scheduler.queue(), @events, @now)
   // Each pause is waited out.
   claim if @scheduler.paused is some(kept) { @policy == :lookahead and kept.pause.until <= @now }
