@@ -284,6 +284,11 @@ proof fn starts_at_once(event: Event, queue: Queue, job: Job) {
   }
 
   claim event is :ran(_, ran) and ran == job
+
+  // Without these steps, it takes a long search to find that the lookahead can't hold the job.
+  now = start_of(event)
+  prove rules.is_by_every_release(now + job.cost, rules.lookahead_for(job, queue, now))
+  prove rules.lookahead_allows(job, queue, now)
 }
 
 // After the events of the run alone, this is when a critical task's next job is released.

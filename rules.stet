@@ -271,8 +271,9 @@ pub spec fn is_cut_off_pause(pause: Pause, queue: Queue, now: Int) -> Bool {
 pub spec fn ends_in_time(pause: Pause, queue: Queue, now: Int) -> Bool {
   jobs = queue.critical + queue.ordinary
   urgent = upcoming(jobs, now).filter(job => is_more_urgent(job, pause.held, queue))
-  urgent.has(pause.protects)
-    and pause.latest_safe_start < now < pause.until
+  jobs.has(pause.protects)
+    and is_more_urgent(pause.protects, pause.held, queue)
+    and pause.latest_safe_start < now < pause.until <= pause.protects.release
     and is_by_every_release(pause.until, urgent)
     and not is_by_every_release(now + pause.held.cost, urgent)
 }

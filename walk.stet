@@ -46,6 +46,10 @@ internal inline fn Walk.find_ready(edit self, ends_by: Int = no_limit) -> Job? {
   while @at < @jobs.size {
     decreases @jobs.size - @at
 
+    // The prover can find these two itself, but that takes it twice as long.
+    invariant @jobs == old @jobs and @now == old @now and @at >= old @at
+    invariant every k in old @at..@at { @jobs[k].release > @now or @now + @jobs[k].cost > ends_by }
+
     job = @jobs[@at]
     if job.release > @now {
       if job.release < @lookahead.next_release { @next_at = @at }
