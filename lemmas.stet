@@ -114,8 +114,6 @@ pub proof fn passed_are_more_urgent(jobs: [Job], at: Int, now: Int) {
   deadline = jobs[at].deadline
   passed = rules.upcoming(jobs[..at], now)
   rest = rules.upcoming(jobs[at..], now)
-  filter_join(jobs[..at], jobs[at..], job => job.release > now)
-  filter_join(passed, rest, job => job.deadline < deadline)
   filter_all(passed, job => job.deadline < deadline)
   filter_none(rest, job => job.deadline < deadline)
 }
@@ -140,13 +138,6 @@ pub proof fn start_spares_urgent_jobs(job: Job, queue: Queue, now: Int) {
 
   lookahead = rules.lookahead_for(job, queue, now)
   prove every other in lookahead { not rules.shuts_out(job, now, other, queue) }
-  prove every other in rules.upcoming(queue.critical, now) {
-    not rules.shuts_out(job, now, other, queue)
-  }
-
-  prove every other in rules.upcoming(queue.ordinary, now) {
-    not rules.shuts_out(job, now, other, queue)
-  }
 }
 
 pub proof fn pause_ends_in_time(pause: Pause, queue: Queue, now: Int) {
@@ -159,9 +150,4 @@ pub proof fn pause_ends_in_time(pause: Pause, queue: Queue, now: Int) {
 pub proof fn pause_stays_in_time(pause: Pause, queue: Queue, start: Int, now: Int) {
   require rules.ends_in_time(pause, queue, start), start <= now < pause.until
   claim rules.ends_in_time(pause, queue, now)
-
-  jobs = queue.critical + queue.ordinary
-  prove every job in jobs {
-    if job.release > start and rules.is_more_urgent(job, pause.held, queue) { job.release > now }
-  }
 }
