@@ -40,40 +40,48 @@ inline fn choose_ordinary(scheduler: Scheduler, critical: Walk) -> Choice {
   proved require not rules.has_ready(queue.critical, now)
   claim result.is_right(scheduler, now)
 
-  critical_release = critical.lookahead.next_release
   proof filter_all(queue.critical, job => job.release > now)
-  prove critical_release == lemmas.first_release(queue.critical)
+  critical_release = critical.lookahead.next_release
   var ordinary = Walk(scheduler.order[scheduler.critical_count..], critical.now)
   most_urgent =
     ordinary.find_ready() else return :sleep(min(critical_release, ordinary.lookahead.next_release))
 
-  prove rules.is_most_urgent_ready(most_urgent, queue.ordinary, now)
-  prove every job: Job {
-    rules.is_over_by_critical_release(job, queue, now)
-      == (job.release <= now and now + job.cost <= critical_release)
-  }
-
-  // If it wouldn't, it has to wait for the next critical job anyway. So a job that is over by that
-  // one's release can go ahead, and doesn't delay it.
   latest_safe_start = cut_off(scheduler, critical) - most_urgent.cost
-  candidate = if critical.now <= latest_safe_start {
-    most_urgent
-  } else {
-    ordinary.find_ready(ends_by: critical_release) else return :pause(Pause {
-      held: most_urgent,
-      latest_safe_start,
-      protects: critical.jobs[critical.next_at],
-      until: min(critical_release, ordinary.lookahead.next_release),
-    })
+  if critical.now <= latest_safe_start {
+    return start_or_hold(scheduler, ordinary, most_urgent, critical_release)
   }
 
-  prove rules.is_candidate(candidate, queue, now)
-  prove ordinary.lookahead.jobs == rules.lookahead_for(candidate, queue, now)
+  // That job has to wait for the next critical one anyway. So a job that is over by the critical
+  // release can go ahead, and doesn't delay it.
+  if ordinary.find_ready(ends_by: critical_release) is some(shorter) {
+    return start_or_hold(scheduler, ordinary, shorter, critical_release)
+  }
+
+  :pause(Pause {
+    held: most_urgent,
+    latest_safe_start,
+    protects: critical.jobs[critical.next_at],
+    until: min(critical_release, ordinary.lookahead.next_release),
+  })
+}
+
+// The lookahead has the last word on an ordinary candidate. No other job is tried.
+inline fn start_or_hold(
+  scheduler: Scheduler,
+  ordinary: Walk,
+  candidate: Job,
+  critical_release: Int,
+) -> Choice {
+  spec queue = scheduler.queue()
+  spec now = ordinary.now
+
+  proved require not rules.has_ready(queue.critical, now), rules.is_candidate(candidate, queue, now)
+  proved require queue.ordinary.get(ordinary.at) == candidate
+  proved require ordinary.lookahead.jobs == rules.lookahead_for(candidate, queue, now)
+  proved require critical_release == lemmas.first_release(queue.critical)
+  claim result.is_right(scheduler, now)
+
   if ordinary.allows(candidate) { return :start(scheduler.critical_count + ordinary.at) }
-  prove rules.is_next_release(
-    min(ordinary.lookahead.next_release, critical_release),
-    queue.critical + ordinary.lookahead.jobs,
-  )
   :pause(ordinary.hold(candidate, critical_release))
 }
 
@@ -107,8 +115,9 @@ inline fn fill_wait(scheduler: Scheduler, critical: Walk, held: Job) -> Choice {
   proved require not rules.lookahead_allows(held, queue, now)
   claim result.is_right(scheduler, now)
 
-  // The first test only saves time.
   var ordinary = Walk(scheduler.order[scheduler.critical_count..], critical.now)
+
+  // The first test only saves time.
   if not ordinary.jobs.is_empty()
       and ordinary.find_ready(ends_by: critical.next_release()) is some(filler)
       and ordinary.allows(filler) {

@@ -187,8 +187,7 @@ pub inline fn Scheduler.decide(edit self, now: Time) -> Decision {
   // SPEC.md's first rule: a started job is never interrupted.
   claim if old @running is some(job) { result == :busy(job) } else { result is not :busy(_) }
 
-  // Its second: every pause names the upcoming job that it protects, and ends by that job's
-  // release.
+  // Its second: every pause names the upcoming job that it protects, and ends by its release.
   claim if result is :pause(pause) { rules.ends_in_time(pause, queue, now) }
 
   // Its third: a job never starts if the lookahead shows that it would make a more urgent one late.

@@ -26,14 +26,14 @@ internal type Lookahead {
   claim lemmas.total_cost(@jobs) <= rules.finish_time(@jobs, @now)
   claim @needed_by == lemmas.soonest_need(@jobs, @now)
 
-internal spec fn Lookahead.names_tightest_in(self, order: [Job]) -> Bool {
+internal spec fn Lookahead.names_tightest_in(self, kind: [Job]) -> Bool {
   @jobs.is_empty()
-    or (@tightest_at < order.size and @jobs[lemmas.tightest_at(@jobs, @now)] == order[@tightest_at])
+    or (@tightest_at < kind.size and @jobs[lemmas.tightest_at(@jobs, @now)] == kind[@tightest_at])
 }
 
 internal fn Lookahead.new(now: Time) -> Lookahead { Lookahead { end: now, now: proof_only(now) } }
 
-// Plays a job that is less urgent than those before it, and is at `at` in the scheduler's order.
+// Plays a job that is less urgent than those before it, and is at `at` among the jobs of its kind.
 // Without `inline`, a decision takes about 15% longer.
 internal inline fn Lookahead.add(edit self, job: Job, at: Size) {
   proved require @now < job.release

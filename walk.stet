@@ -66,8 +66,7 @@ internal inline fn Walk.find_ready(edit self, ends_by: Int = no_limit) -> Job? {
   none
 }
 
-// Whether the job that the walk has stopped at would be over when its lookahead needs the
-// processor.
+// Whether the job that the walk has stopped at can start now, and harm none that it has passed.
 internal fn Walk.allows(self, job: Job) -> Bool {
   claim result == rules.is_safe_start(@lookahead.jobs, job, @now)
 
