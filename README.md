@@ -190,7 +190,7 @@ you give `play`, and a run that is proved to end may still take very long.
   tasks, times up to 2^60, a clock that goes back and restarts at any moment.
 - `too_long` answers for 100,000 tasks within a second, and a million tasks restart as quickly.
 - A program that says `must not panic` and `must terminate` can make every call, and be released.
-- The demos and this page's examples run as shown.
+- The demos and this page's examples run as shown, and the benchmark finds the expected pauses.
 
 Two mistakes are checked at run time, and panic: a value that is out of range, and calling `finish`
 when no job is running.

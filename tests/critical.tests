@@ -65,6 +65,22 @@ test "two ordinary jobs may fill one wait, if the second is over by the critical
     == ["0..4 upload", "4..10 hold billing for check (-2)"]
 }
 
+test "a pause takes up what two fillers leave of a wait, and saves the check from its misses" {
+  tasks = held + [task("upload", 100, 4, 50), task("current", 25, 3, offset: 4)]
+  expect simulated(tasks, 27) == [
+    "0..4 upload",
+    "4..7 current",
+    "7..10 hold billing for check (-2)",
+    "10..12 check",
+    "12..27 billing",
+  ]
+
+  both = compare(tasks, 10_000)
+  expect both.lookahead.score.pauses == 100 and both.lookahead.score.paused_ticks == 300
+  expect misses(both.lookahead) == [0, 0, 0, 0]
+  expect misses(both.always_busy) == [100, 0, 0, 0] and both.always_busy.score.tallies[0].due == 500
+}
+
 test "a pause that holds a critical job ends at an ordinary release, and that job fills the wait" {
   tasks = held + [task("lamp", 100, 2, offset: 4)]
   var scheduler = Scheduler(tasks)
