@@ -5,15 +5,16 @@ import ./rules
 import ./walk { Walk }
 
 internal type Choice =
-  // Start the job at this position in the order.
-  | start(Size)
+  // Start the job at this position in the order. The job comes along because looking it up again
+  // makes a decision among a few tasks take about 5% longer.
+  | start(Size, Job)
   | pause(Pause)
   | sleep(Int)
 
 spec fn Choice.is_right(self, scheduler: Scheduler, now: Int) -> Bool {
   queue = scheduler.queue()
   match self {
-    :start(at) => scheduler.order.get(at) is some(job) and rules.is_right_start(job, queue, now)
+    :start(at, job) => scheduler.order.get(at) == job and rules.is_right_start(job, queue, now)
     :pause(pause) =>
       rules.is_lookahead_pause(pause, queue, now) or rules.is_cut_off_pause(pause, queue, now)
     :sleep(until) => rules.is_right_sleep(until, queue, now)
@@ -26,7 +27,7 @@ internal inline fn choose(scheduler: Scheduler, now: Time) -> Choice {
 
   var critical = Walk(scheduler.order[..scheduler.critical_count], now)
   candidate = critical.find_ready() else return choose_ordinary(scheduler, critical)
-  if critical.allows(candidate) { return :start(critical.at) }
+  if critical.allows(candidate) { return :start(critical.at, candidate) }
   fill_wait(scheduler, critical, candidate)
 }
 
@@ -81,7 +82,10 @@ inline fn start_or_hold(
   proved require critical_release == lemmas.first_release(queue.critical)
   claim result.is_right(scheduler, now)
 
-  if ordinary.allows(candidate) { return :start(scheduler.critical_count + ordinary.at) }
+  if ordinary.allows(candidate) {
+    return :start(scheduler.critical_count + ordinary.at, candidate)
+  }
+
   :pause(ordinary.hold(candidate, critical_release))
 }
 
@@ -121,7 +125,7 @@ inline fn fill_wait(scheduler: Scheduler, critical: Walk, held: Job) -> Choice {
   if not ordinary.jobs.is_empty()
       and ordinary.find_ready(ends_by: critical.next_release()) is some(filler)
       and ordinary.allows(filler) {
-    return :start(scheduler.critical_count + ordinary.at)
+    return :start(scheduler.critical_count + ordinary.at, filler)
   }
 
   :pause(critical.hold(held, ordinary.next_release()))

@@ -222,7 +222,10 @@ pub inline fn Scheduler.decide(edit self, now: Time) -> Decision {
 
   @paused = none
   match choose(self, now) {
-    :start(at) => :run(@start(at))
+    :start(at, job) => {
+      @start(at, job)
+      :run(job)
+    }
     :pause(pause) => {
       proof lemmas.pause_ends_in_time(pause, queue, now)
       @paused = Paused { start: now, pause }
@@ -257,9 +260,13 @@ internal fn Scheduler.decide_always_busy(edit self, now: Time) -> Decision {
   for at in 0..@order.size {
     invariant now < next_release == lemmas.first_release(@order[..at])
 
-    release = @order[at].release
-    if release <= now { return :run(@start(at)) }
-    next_release = min(next_release, release)
+    job = @order[at]
+    if job.release <= now {
+      @start(at, job)
+      return :run(job)
+    }
+
+    next_release = min(next_release, job.release)
   }
 
   :sleep(next_release)
@@ -291,13 +298,11 @@ pub fn Scheduler.restart(edit self, time: Time) {
 
 // Marks a job as running, and gives its place in the order to its task's next job. Without
 // `inline`, a decision among a few tasks takes about 5% longer.
-inline fn Scheduler.start(edit self, at: Size) -> Job {
-  proved require @paused is none, at < @order.size, @order[at].release <= max_ticks
-  claim result == (old @order)[at]
-  claim rules.is_order_after_start(old @order, @order, result, @periods)
-  claim identical(self, Scheduler { ..old self, order: @order, running: result })
+inline fn Scheduler.start(edit self, at: Size, job: Job) {
+  proved require @paused is none, @order.get(at) == job, job.release <= max_ticks
+  claim rules.is_order_after_start(old @order, @order, job, @periods)
+  claim identical(self, Scheduler { ..old self, order: @order, running: job })
 
-  job = @order[at]
   period = @periods[job.task]
   next = Job { ..job, release: job.release + period, deadline: job.deadline + period }
   end_of_kind = if at < @critical_count { @critical_count } else { @order.size }
@@ -306,7 +311,6 @@ inline fn Scheduler.start(edit self, at: Size) -> Job {
   // Without this step, it takes a long search to prove that each task still has one job.
   prove every other in @order { other == next or (old @order).has(other) }
   @running = job
-  job
 }
 
 // Replaces the job at `at` with one that belongs there or later, and keeps the order sorted.
