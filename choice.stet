@@ -47,8 +47,8 @@ inline fn choose_ordinary(scheduler: Scheduler, critical: Walk) -> Choice {
   most_urgent =
     ordinary.find_ready() else return :sleep(min(critical_release, ordinary.lookahead.next_release))
 
-  latest_safe_start = cut_off(scheduler, critical) - most_urgent.cost
-  if critical.now <= latest_safe_start {
+  latest_end = cut_off(scheduler, critical)
+  if critical.now + most_urgent.cost <= latest_end {
     return start_or_hold(scheduler, ordinary, most_urgent, critical_release)
   }
 
@@ -60,7 +60,7 @@ inline fn choose_ordinary(scheduler: Scheduler, critical: Walk) -> Choice {
 
   :pause(Pause {
     held: most_urgent,
-    latest_safe_start,
+    latest_safe_start: latest_end - most_urgent.cost,
     protects: critical.jobs[critical.next_at],
     until: min(critical_release, ordinary.lookahead.next_release),
   })
