@@ -107,6 +107,8 @@ pub type Scheduler {
   // Which tasks are critical. Only proofs have this, so it takes no time or memory.
   internal readonly marks: ProofOnly<List<Bool>>,
 }
+  // A claim below says this too, but it takes a `where` to remove the guards on slicing the order.
+  where critical_count <= order.size
   claim @order.size == @first_order.size == @marks.size == @periods.size
   claim @order.size > 0
   claim @critical_count <= @order.size
