@@ -121,9 +121,10 @@ inline fn fill_wait(scheduler: Scheduler, critical: Walk, held: Job) -> Choice {
 
   var ordinary = Walk(scheduler.order[scheduler.critical_count..], critical.now)
 
-  // The first test only saves time.
-  if not ordinary.jobs.is_empty()
-      and ordinary.find_ready(ends_by: critical.next_release()) is some(filler)
+  // This only saves time.
+  if ordinary.jobs.is_empty() { return :pause(critical.hold(held, no_limit)) }
+
+  if ordinary.find_ready(ends_by: critical.next_release()) is some(filler)
       and ordinary.allows(filler) {
     return :start(scheduler.critical_count + ordinary.at, filler)
   }
